@@ -1,0 +1,1 @@
+// Blends one rectangle of pixels onto another, in place.
