@@ -1,0 +1,61 @@
+// A slow and obvious version of the library, for tests to compare it with. It's written from the
+// W3C's formulas in floating point, and calls none of the library's functions.
+import ./pixel { Format, Mode, Recipe }
+
+// Returns the position of the channel 'r', 'g', 'b' or 'a' among a pixel's bytes.
+pub fn position(format: Format, channel: u8) -> Int {
+  format.order.name.find(channel) else panic("no such channel")
+}
+
+fn alpha_of(format: Format, bytes: [u8]) -> F64 {
+  if format.alpha is :opaque { 1.0 } else { F64(bytes[position(format, 'a')]) / 255.0 }
+}
+
+// Returns a channel's straight color, from 0 to 1.
+fn color_of(format: Format, bytes: [u8], channel: u8) -> F64 {
+  stored = F64(bytes[position(format, channel)]) / 255.0
+  if format.alpha is not :premultiplied { return stored }
+  alpha = alpha_of(format, bytes)
+  if alpha == 0.0 { 0.0 } else { min(stored / alpha, 1.0) }
+}
+
+fn hard_light(top: F64, bottom: F64) -> F64 {
+  if top <= 0.5 { 2.0 * top * bottom } else { 1.0 - 2.0 * (1.0 - top) * (1.0 - bottom) }
+}
+
+fn mix(mode: Mode, top: F64, bottom: F64) -> F64 {
+  match mode {
+    :normal => top
+    :multiply => top * bottom
+    :screen => 1.0 - (1.0 - top) * (1.0 - bottom)
+    :overlay => hard_light(bottom, top)
+    :hard_light => hard_light(top, bottom)
+    :darken => min(top, bottom)
+    :lighten => max(top, bottom)
+    :difference => (top - bottom).abs()
+    :exclusion => top + bottom - 2.0 * top * bottom
+    :add => min(top + bottom, 1.0)
+    :subtract => max(bottom - top, 0.0)
+  }
+}
+
+// Returns the four bytes that blending should give, before they're rounded.
+pub fn exact_pixel(recipe: Recipe, top: [u8], bottom: [u8], coverage: u8) -> List<F64> {
+  (from, to) = (recipe.source, recipe.destination)
+  var exact = bottom.map(byte => F64(byte))
+  top_alpha = alpha_of(from, top) * F64(coverage) / 255.0
+  bottom_alpha = alpha_of(to, bottom)
+  alpha = top_alpha + bottom_alpha * (1.0 - top_alpha)
+  if top_alpha == 0.0 or 255.0 * alpha < 0.5 { return exact }
+
+  if to.alpha is not :opaque { exact[position(to, 'a')] = 255.0 * alpha }
+  for channel in "rgb".bytes {
+    (upper, lower) = (color_of(from, top, channel), color_of(to, bottom, channel))
+    shown = (1.0 - bottom_alpha) * upper + bottom_alpha * mix(recipe.mode, upper, lower)
+    color = top_alpha * shown + (1.0 - top_alpha) * bottom_alpha * lower
+    exact[position(to, channel)] = 255.0
+      * if to.alpha is :premultiplied { color } else { color / alpha }
+  }
+
+  exact
+}

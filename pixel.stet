@@ -1,0 +1,113 @@
+// How a pixel is stored, and what blending does to one.
+
+// A channel's value, an alpha or a coverage, where 255 stands for 1.
+pub type Level = u32 where it <= 255
+
+type Shift = Int where 0 <= it <= 24
+
+// The order of a pixel's four bytes in memory. The columns say where each channel is, once those
+// bytes are read as a little-endian word.
+pub table Order | red: Shift | green: Shift | blue: Shift | alpha: Shift {
+  rgba          | 0          | 8            | 16          | 24
+  bgra          | 16         | 8            | 0           | 24
+  argb          | 8          | 16           | 24          | 0
+  abgr          | 24         | 16           | 8           | 0
+}
+
+// What a pixel's alpha byte means. With `opaque` it means nothing, and it keeps its value.
+pub type Alpha = straight | premultiplied | opaque
+
+pub data Format { order: Order, alpha: Alpha }
+
+pub type Mode =
+  | normal
+  | multiply
+  | screen
+  | overlay
+  | hard_light
+  | darken
+  | lighten
+  | difference
+  | exclusion
+  | add
+  | subtract
+
+// One color channel of a pixel, with its alpha. `amount` is the color times the alpha, out of 255².
+// That holds a straight color and a premultiplied one alike, without rounding either.
+data Ink { amount: u32, alpha: Level } where amount <= 255 * alpha
+
+inline fn level_at(pixel: u32, shift: Shift) -> Level { (pixel >> shift) & 255 }
+
+pub inline fn Format.alpha_of(self, pixel: u32) -> Level {
+  if @alpha is :opaque { 255 } else { level_at(pixel, @order.alpha) }
+}
+
+// A premultiplied color that's above its alpha isn't valid, and counts as full strength.
+inline fn Format.ink_of(self, pixel: u32, shift: Shift) -> Ink {
+  alpha = @alpha_of(pixel)
+  color = level_at(pixel, shift)
+  amount = if @alpha is :premultiplied { 255 * min(color, alpha) } else { color * alpha }
+  Ink { amount, alpha }
+}
+
+// Returns the mode's color for the part of a pixel that both inks cover, times the size of that
+// part, out of 255³. These are the W3C's formulas with both alphas multiplied in, so that none has
+// to divide by an alpha.
+inline fn mixed(mode: Mode, top: Ink, bottom: Ink) -> u32 {
+  claim result <= 255 * top.alpha * bottom.alpha
+
+  white = 255 * top.alpha * bottom.alpha
+  upper = top.amount * bottom.alpha
+  lower = bottom.amount * top.alpha
+  product = top.amount * bottom.amount / 255
+  screened = upper + lower - product
+  match mode {
+    :normal => upper
+    :multiply => product
+    :screen => screened
+    :overlay => if 2 * lower <= white { 2 * product } else { 2 * screened - white }
+    :hard_light => if 2 * upper <= white { 2 * product } else { 2 * screened - white }
+    :darken => min(upper, lower)
+    :lighten => max(upper, lower)
+    :difference => max(upper, lower) - min(upper, lower)
+    :exclusion => screened - product
+    :add => min(upper + lower, white)
+    :subtract => lower - min(upper, lower)
+  }
+}
+
+// Returns the alpha that blending gives, out of 255³.
+inline fn blended_alpha(top: Level, bottom: Level, coverage: Level) -> u32 {
+  65_025 * bottom + top * coverage * (255 - bottom)
+}
+
+// Returns the color that blending gives, times its alpha, out of 255⁴, which just fits in 32 bits.
+inline fn blended_amount(mode: Mode, top: Ink, bottom: Ink, coverage: Level) -> u32 {
+  claim result <= 255 * blended_alpha(top.alpha, bottom.alpha, coverage)
+
+  covered = top.amount * (255 - bottom.alpha) + mixed(mode, top, bottom)
+  covered * coverage + bottom.amount * (65_025 - top.alpha * coverage)
+}
+
+// What stays the same for every pixel of one call.
+pub data Recipe { source: Format, destination: Format, mode: Mode }
+
+// Returns what the pixel `bottom` becomes when `top` is blended onto it. `coverage` scales the
+// alpha of `top`. Each channel is rounded at the end, so a faint layer keeps its colors.
+pub fn Recipe.blend(self, top: u32, bottom: u32, coverage: Level) -> u32 {
+  (from, to) = (@source.order, @destination.order)
+  top_alpha = @source.alpha_of(top)
+  weight = blended_alpha(top_alpha, @destination.alpha_of(bottom), coverage)
+  alpha = (weight + 32_512) / 65_025
+  if top_alpha == 0 or coverage == 0 or alpha == 0 { return bottom }
+
+  divisor = if @destination.alpha is :premultiplied { 16_581_375 } else { weight }
+  alpha_byte = if @destination.alpha is :opaque { level_at(bottom, to.alpha) } else { alpha }
+  var pixel = alpha_byte << to.alpha
+  for (a, b) in [(from.red, to.red), (from.green, to.green), (from.blue, to.blue)] {
+    amount = blended_amount(@mode, @source.ink_of(top, a), @destination.ink_of(bottom, b), coverage)
+    pixel |= ((amount + divisor / 2) / divisor) << b
+  }
+
+  pixel
+}

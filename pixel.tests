@@ -1,0 +1,83 @@
+import ./model
+
+const straight = Format { order: :rgba, alpha: :straight }
+
+fn Recipe.blend_bytes(self, top: [u8; 4], bottom: [u8; 4], coverage: u8 = 255) -> [u8; 4] {
+  @blend(top.load_le32(0), bottom.load_le32(0), coverage).le_bytes()
+}
+
+fn with_mode(mode: Mode) -> Recipe { Recipe { source: straight, destination: straight, mode } }
+
+// Rounding to the nearest level is off by up to 0.5. The product of two translucent straight colors
+// is cut to 24 bits before that, which can add 0.008.
+fn expect_formula(recipe: Recipe, top: [u8; 4], bottom: [u8; 4], coverage: u8) {
+  exact = model.exact_pixel(recipe, top, bottom, coverage)
+  for i, byte in recipe.blend_bytes(top, bottom, coverage) {
+    expect (F64(byte) - exact[i]).abs() < 0.51
+  }
+}
+
+test "any pixel follows the formula" (recipe: Recipe, top: [u8; 4], bottom: [u8; 4], coverage: u8) {
+  expect_formula(recipe, top, bottom, coverage)
+}
+
+test "the faintest and strongest alphas follow the formula" {
+  source = Format { order: :rgba, alpha: each(Alpha.all) }
+  destination = Format { order: :abgr, alpha: each(Alpha.all) }
+  recipe = Recipe { source, destination, mode: each(Mode.all) }
+  levels: [u8; 5] = [0, 1, 128, 254, 255]
+  for a in levels {
+    for b in levels {
+      for coverage in levels {
+        expect_formula(recipe, [255, 127, 1, a], [b, 200, 0, 255], coverage)
+      }
+    }
+  }
+}
+
+test "each mode, on opaque pixels, as worked out by hand" {
+  answers: [(Mode, [u8; 4]); 11] = [
+    (:normal, [255, 102, 51, 255]),
+    (:multiply, [51, 82, 20, 255]),
+    (:screen, [255, 224, 133, 255]),
+    (:overlay, [102, 194, 41, 255]),
+    (:hard_light, [255, 163, 41, 255]),
+    (:darken, [51, 102, 51, 255]),
+    (:lighten, [255, 204, 102, 255]),
+    (:difference, [204, 102, 51, 255]),
+    (:exclusion, [204, 143, 112, 255]),
+    (:add, [255, 255, 153, 255]),
+    (:subtract, [0, 102, 51, 255]),
+  ]
+
+  for (mode, answer) in answers {
+    expect with_mode(mode).blend_bytes([255, 102, 51, 255], [51, 204, 102, 255]) == answer
+  }
+}
+
+test "straight RGBA goes onto premultiplied ARGB" {
+  recipe = Recipe {
+    ..with_mode(:normal),
+    destination: Format { order: :argb, alpha: :premultiplied },
+  }
+
+  expect recipe.blend_bytes([255, 100, 0, 51], [0, 0, 0, 0]) == [51, 51, 20, 0]
+}
+
+test "an opaque format's fourth byte is ignored and kept" {
+  window = Format { order: :bgra, alpha: :opaque }
+  recipe = Recipe { source: window, destination: window, mode: :normal }
+  expect recipe.blend_bytes([1, 2, 3, 0], [9, 9, 9, 77]) == [1, 2, 3, 77]
+}
+
+test "the faintest pixel keeps its color on an empty layer" {
+  expect with_mode(each(Mode.all)).blend_bytes([201, 13, 77, 1], [5, 5, 5, 0]) == [201, 13, 77, 1]
+}
+
+test "a transparent pixel changes nothing, even if it has a color" (
+  recipe: Recipe,
+  bottom: [u8; 4],
+) {
+  source = Format { order: :rgba, alpha: each(Alpha.straight, Alpha.premultiplied) }
+  expect Recipe { ..recipe, source }.blend_bytes([255, 9, 80, 0], bottom) == bottom
+}
