@@ -1,6 +1,9 @@
-// A slow and obvious version of the library, for tests to compare it with. It's written from the
-// W3C's formulas in floating point, and calls none of the library's functions.
+// A slow and obvious version of the library, for tests to compare it with, in two layers.
+// `exact_pixel` has the W3C's formulas in floating point, and calls none of the library's
+// functions. `blend` calls only `Recipe.blend`, which pixel.tests compares with `exact_pixel`.
+import ./geometry { Layout, Rect }
 import ./pixel { Format, Mode, Recipe }
+import ./plan { Request }
 
 // Returns the position of the channel 'r', 'g', 'b' or 'a' among a pixel's bytes.
 pub fn position(format: Format, channel: u8) -> Int {
@@ -58,4 +61,46 @@ pub fn exact_pixel(recipe: Recipe, top: [u8], bottom: [u8], coverage: u8) -> Lis
   }
 
   exact
+}
+
+fn is_in(rect: Rect, x: Int, y: Int) -> Bool {
+  0 <= i128(x) - i128(rect.x) < rect.width and 0 <= i128(y) - i128(rect.y) < rect.height
+}
+
+// Returns where a pixel's bytes start, or none if the picture has no such pixel.
+fn locate(layout: Layout, pixel_size: Int, x: i128, y: i128) -> Int? {
+  if not (0 <= x < layout.width and 0 <= y < layout.height) { return none }
+  layout.offset + Int(y) * layout.stride + Int(x) * pixel_size
+}
+
+// Asks of each pixel of the destination whether the request reaches it, and so does no clipping.
+pub fn blend(edit destination: [u8], source: [u8], request: Request) -> Rect {
+  Request { area, to, .. } = request
+  var columns = List<Int>(), rows = List<Int>()
+  for y in 0..request.destination.height {
+    for x in 0..request.destination.width {
+      if not is_in(Rect { ..area, x: to.x, y: to.y }, x, y) { continue }
+      if request.clip is some(clip) and not is_in(clip, x, y) { continue }
+
+      (source_x, source_y) = (i128(area.x) + (x - to.x), i128(area.y) + (y - to.y))
+      from = locate(request.source, 4, source_x, source_y) else continue
+      at = locate(request.destination, 4, x, y) else panic("it's in the destination")
+      before = destination.load_le32(at)
+      after = request.recipe.blend(source.load_le32(from), before, request.opacity)
+      destination.store_le32(at, after)
+      if after != before {
+        columns.push(x)
+        rows.push(y)
+      }
+    }
+  }
+
+  (columns_used, rows_used) = (extent(columns), extent(rows))
+  Rect { x: columns_used.0, y: rows_used.0, width: columns_used.1, height: rows_used.1 }
+}
+
+// Returns the least of the numbers, and the length of the range that they cover.
+fn extent(numbers: [Int]) -> (Int, Int) {
+  least = numbers.min() else return (0, 0)
+  (least, (numbers.max() else least) - least + 1)
 }

@@ -1,0 +1,66 @@
+import random
+import ./geometry { Layout, Point }
+import ./model
+import ./pixel { Format, Recipe }
+import ./scenes { any_bytes, any_request, size_of }
+
+const straight = Format { order: :rgba, alpha: :straight }
+const normal = Recipe { source: straight, destination: straight, mode: :normal }
+
+// Returns a request for all of a picture to go onto another of the same layout.
+fn whole(layout: Layout) -> Request {
+  area = Rect { x: 0, y: 0, width: layout.width, height: layout.height }
+  Request { source: layout, destination: layout, area, to: Point { x: 0, y: 0 }, recipe: normal }
+}
+
+fn expect_model(canvas: [u8], source: [u8], request: Request) {
+  var actual = copy canvas, expected = copy canvas
+  expect blend(edit actual, source, request) == model.blend(edit expected, source, request)
+  expect actual == expected
+}
+
+test "a paste agrees with the model" (seed: u64, recipe: Recipe) {
+  var rng = random.new(seed)
+  request = any_request(edit rng, recipe)
+  canvas = any_bytes(edit rng, size_of(request.destination, 4))
+  expect_model(canvas, any_bytes(edit rng, size_of(request.source, 4)), request)
+}
+
+test "a paste from and to anywhere at all agrees with the model" (
+  area: Rect,
+  to: Point,
+  clip: Rect?,
+) {
+  var rng = random.new(1)
+  request = Request { ..whole(Layout { width: 5, height: 4, stride: 24 }), area, to, clip }
+  (source, before) = (any_bytes(edit rng, 92), List.filled(92, u8(7)))
+  if [area, clip else area].all(rect => rect.width >= 0 and rect.height >= 0) {
+    expect_model(before, source, request)
+  } else {
+    var canvas = copy before
+    expect blend(edit canvas, source, request) fails :negative_size
+    expect canvas == before
+  }
+}
+
+test "the rectangle leaves out pixels that are transparent, or already the right color" {
+  layout = Layout { width: 4, height: 4, stride: 16 }
+  var canvas = List.filled(64, u8(255)), source = List.filled(64, u8(0))
+  source[..16].fill(255)
+  source[16 + 2 * 4 + 3] = 9
+  source[32 + 1 * 4 + 3] = 9
+  expect blend(edit canvas, source, whole(layout)) == Rect { x: 1, y: 1, width: 2, height: 2 }
+}
+
+test "padding keeps its bytes" {
+  var canvas = List.filled(12, u8(7))
+  _ = blend(edit canvas, [u8(255); 12], whole(Layout { width: 1, height: 2, stride: 6, offset: 1 }))
+  expect canvas == [7, 255, 255, 255, 255, 7, 7, 255, 255, 255, 255, 7]
+}
+
+test "a source that's a byte short is refused before any row is blended" {
+  var canvas = List.filled(8, u8(7))
+  request = whole(Layout { width: 1, height: 2, stride: 4 })
+  expect blend(edit canvas, [u8(255); 7], request) fails :bad_source
+  expect canvas.all(byte => byte == 7)
+}
