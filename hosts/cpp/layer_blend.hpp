@@ -1,0 +1,157 @@
+// Blends one rectangle of pixels onto another, in place. This is the C++17 face of the library.
+// It keeps no state, allocates nothing and never throws.
+#pragma once
+
+#include <cstddef>
+#include <cstdint>
+#include <optional>
+
+#include "layer_blend.h"
+
+namespace layer_blend {
+
+// The order of a pixel's four bytes in memory. A little-endian 0xAARRGGBB word is `bgra`.
+enum class Order : std::uint8_t {
+  rgba = layer_blend_Order_rgba,
+  bgra = layer_blend_Order_bgra,
+  argb = layer_blend_Order_argb,
+  abgr = layer_blend_Order_abgr,
+};
+
+// What a pixel's alpha byte means. With `opaque` it means nothing, and it keeps its value.
+enum class Alpha : std::uint8_t {
+  straight = layer_blend_Alpha_straight,
+  premultiplied = layer_blend_Alpha_premultiplied,
+  opaque = layer_blend_Alpha_opaque,
+};
+
+enum class Mode : std::uint8_t {
+  normal = layer_blend_Mode_normal,
+  multiply = layer_blend_Mode_multiply,
+  screen = layer_blend_Mode_screen,
+  overlay = layer_blend_Mode_overlay,
+  hard_light = layer_blend_Mode_hard_light,
+  darken = layer_blend_Mode_darken,
+  lighten = layer_blend_Mode_lighten,
+  difference = layer_blend_Mode_difference,
+  exclusion = layer_blend_Mode_exclusion,
+  add = layer_blend_Mode_add,
+  subtract = layer_blend_Mode_subtract,
+};
+
+struct Point {
+  std::int64_t x = 0, y = 0;
+};
+
+struct Rect {
+  std::int64_t x = 0, y = 0, width = 0, height = 0;
+
+  bool empty() const { return width <= 0 || height <= 0; }
+  bool operator==(const Rect &other) const {
+    return x == other.x && y == other.y && width == other.width && height == other.height;
+  }
+};
+
+// A view of pixels that the caller owns. `size` has to be the true number of bytes at `data`, since
+// everything else is checked against it. `stride` is the distance in bytes from one row to the next.
+template <typename Byte>
+struct BasicImage {
+  Byte *data = nullptr;
+  std::size_t size = 0;
+  std::int64_t width = 0, height = 0, stride = 0;
+  Order order = Order::rgba;
+  Alpha alpha = Alpha::straight;
+
+  operator BasicImage<const std::uint8_t>() const {
+    return {data, size, width, height, stride, order, alpha};
+  }
+};
+using Image = BasicImage<std::uint8_t>;
+using ConstImage = BasicImage<const std::uint8_t>;
+
+struct Options {
+  Point to;                  // Where the top left corner of `area` goes in the destination.
+  std::optional<Rect> area;  // The part of the source to blend. The default is all of it.
+  std::optional<Rect> clip;  // The part of the destination that may change.
+  Mode mode = Mode::normal;
+  std::uint8_t opacity = 255;
+};
+
+// Any status but `ok` means that the call was refused, and changed nothing.
+enum class Status {
+  ok,
+  bad_destination,  // It has a negative size, its rows overlap, or it doesn't fit in its buffer.
+  bad_source,       // The same, of the source.
+  negative_size,    // `area` or `clip` has a negative width or height.
+  bad_argument,     // An Order, Alpha or Mode isn't one of those above, or the buffers overlap.
+};
+
+struct [[nodiscard]] Result {
+  Status status = Status::ok;
+  Rect changed;  // The smallest rectangle that holds every changed pixel, or all zeros.
+
+  explicit operator bool() const { return status == Status::ok; }
+};
+
+namespace detail {
+
+// A null pointer has no bytes, whatever size came with it.
+template <typename View>
+std::size_t size_of(const View &view) {
+  return view.data ? view.size : 0;
+}
+
+template <typename View>
+layer_blend_Layout layout_of(const View &view) {
+  return {view.width, view.height, view.stride, 0};
+}
+
+inline layer_blend_Format format_of(const ConstImage &image) {
+  return {static_cast<layer_blend_Order>(image.order), static_cast<layer_blend_Alpha>(image.alpha)};
+}
+
+inline layer_blend_Rect to_c(const Rect &rect) { return {rect.x, rect.y, rect.width, rect.height}; }
+
+inline layer_blend_Request request_for(const Image &destination, const ConstImage &source,
+                                       const Options &options) {
+  layer_blend_Request request{};
+  request.source = layout_of(source);
+  request.destination = layout_of(destination);
+  request.area = to_c(options.area.value_or(Rect{0, 0, source.width, source.height}));
+  request.to = {options.to.x, options.to.y};
+  if (options.clip) request.clip = {true, to_c(*options.clip)};
+  request.recipe.source = format_of(source);
+  request.recipe.destination = format_of(destination);
+  request.recipe.mode = static_cast<layer_blend_Mode>(options.mode);
+  request.opacity = options.opacity;
+  return request;
+}
+
+inline Status status_of(layer_blend_Refusal refusal) {
+  switch (refusal) {
+    case layer_blend_Refusal_bad_destination: return Status::bad_destination;
+    case layer_blend_Refusal_bad_source: return Status::bad_source;
+    case layer_blend_Refusal_negative_size: return Status::negative_size;
+  }
+  __builtin_unreachable();
+}
+
+}  // namespace detail
+
+// Blends `source` onto `destination`. Whatever falls outside either of them is left out.
+inline Result blend(const Image &destination, const ConstImage &source,
+                    const Options &options = {}) noexcept {
+  const layer_blend_Request request = detail::request_for(destination, source, options);
+  layer_blend_RectOrRefusal answer;
+
+  // The plain form of the call would end the process on an argument that its entry point rejects.
+  const layer_blend_TryStatus ending =
+      layer_blend_try_blend(nullptr, {destination.data, detail::size_of(destination)},
+                            {source.data, detail::size_of(source)}, &request, &answer);
+
+  if (ending != layer_blend_RETURNED) return {Status::bad_argument, {}};
+  if (answer.kind != layer_blend_RectOrRefusal_ok) return {detail::status_of(answer.failed), {}};
+  return {Status::ok, {answer.ok.x, answer.ok.y, answer.ok.width, answer.ok.height}};
+}
+
+}  // namespace layer_blend

@@ -1,0 +1,162 @@
+// Tests the built library through its C++ header. The arithmetic has its own tests, in Stet.
+#include <sys/mman.h>
+#include <unistd.h>
+
+#include <algorithm>
+#include <cstdio>
+#include <cstdlib>
+#include <limits>
+#include <random>
+#include <vector>
+
+#include "layer_blend.hpp"
+
+using namespace layer_blend;
+using Bytes = std::vector<std::uint8_t>;
+
+#define CHECK(condition)                                                      \
+  do {                                                                        \
+    if (!(condition)) {                                                       \
+      std::fprintf(stderr, "%s:%d: %s\n", __FILE__, __LINE__, #condition);    \
+      std::exit(1);                                                           \
+    }                                                                         \
+  } while (false)
+
+namespace {
+
+constexpr auto most = std::numeric_limits<std::int64_t>::max();
+constexpr auto least = std::numeric_limits<std::int64_t>::min();
+
+std::mt19937_64 rng(1);
+
+std::int64_t below(std::int64_t limit) { return static_cast<std::int64_t>(rng() % limit); }
+
+void fill_with_noise(std::uint8_t *data, std::size_t size) {
+  std::generate_n(data, size, [] { return static_cast<std::uint8_t>(rng()); });
+}
+
+Image view(Bytes &bytes, std::int64_t width, std::int64_t height) {
+  return {bytes.data(), bytes.size(), width, height, 4 * width};
+}
+
+// Pages of noise, each between two that end the process if they're read or written.
+class FencedPages {
+ public:
+  const std::size_t page = sysconf(_SC_PAGESIZE);
+
+  explicit FencedPages(std::size_t count) : size_((2 * count + 1) * page) {
+    void *memory = mmap(nullptr, size_, PROT_NONE, MAP_PRIVATE | MAP_ANONYMOUS, -1, 0);
+    CHECK(memory != MAP_FAILED);
+    start_ = static_cast<std::uint8_t *>(memory);
+    for (std::size_t i = 0; i < count; i++) {
+      CHECK(mprotect(at(i), page, PROT_READ | PROT_WRITE) == 0);
+      fill_with_noise(at(i), page);
+    }
+  }
+  ~FencedPages() { munmap(start_, size_); }
+
+  std::uint8_t *at(std::size_t i) const { return start_ + (2 * i + 1) * page; }
+
+  // Returns a picture with a row in each page, so that a fence is right before or after every row.
+  Image rows(std::int64_t width, std::int64_t height, bool is_at_end) const {
+    const std::size_t row_size = 4 * width, stride = 2 * page;
+    std::uint8_t *data = at(0) + (is_at_end ? page - row_size : 0);
+    return {data, (height - 1) * stride + row_size, width, height, std::int64_t(stride)};
+  }
+
+ private:
+  std::size_t size_;
+  std::uint8_t *start_;
+};
+
+void every_option_reaches_the_library() {
+  Bytes layer = {0, 0, 0, 0, 255, 102, 51, 255, 255, 102, 51, 255}, window(3 * 2 * 4, 200);
+  Image destination = view(window, 3, 2);
+  destination.order = Order::bgra;
+  destination.alpha = Alpha::opaque;
+
+  Options options;
+  options.area = Rect{1, 0, 2, 1};
+  options.to = {1, 1};
+  options.clip = Rect{0, 0, 2, 2};
+  options.mode = Mode::multiply;
+  options.opacity = 51;
+  const Result result = blend(destination, view(layer, 3, 1), options);
+
+  Bytes expected(window.size(), 200);
+  expected[16] = 168;
+  expected[17] = 176;
+  CHECK(result && result.changed == (Rect{1, 1, 1, 1}));
+  CHECK(window == expected);
+}
+
+void refusals_change_nothing() {
+  Bytes canvas(16, 7), layer(16, 255);
+  const Image to = view(canvas, 2, 2), from = view(layer, 2, 2);
+  Options backward, unknown;
+  backward.area = Rect{2, 2, -2, -2};
+  unknown.mode = static_cast<Mode>(99);
+
+  CHECK(blend(view(canvas, 2, 3), from).status == Status::bad_destination);
+  CHECK(blend(Image{nullptr, 16, 2, 2, 8}, from).status == Status::bad_destination);
+  CHECK(blend(to, view(layer, 3, 2)).status == Status::bad_source);
+  CHECK(blend(to, from, backward).status == Status::negative_size);
+  CHECK(blend(to, from, unknown).status == Status::bad_argument);
+  CHECK(canvas == Bytes(16, 7));
+
+  CHECK(blend(Image{}, from) && blend(to, ConstImage{}));
+  CHECK(blend(to, from).changed == (Rect{0, 0, 2, 2}));
+}
+
+// Comparing bytes afterward wouldn't notice padding that's written with the value that it had.
+void padding_is_neither_read_nor_written() {
+  FencedPages canvas(3), layer(3);
+  for (std::int64_t width = 1; width <= 70; width++) {
+    for (bool is_at_end : {false, true}) {
+      const Image to = canvas.rows(width, 3, is_at_end), from = layer.rows(width, 3, is_at_end);
+      Options options;
+      for (options.to.x = -width; options.to.x <= width; options.to.x++) {
+        options.to.y = below(5) - 2;
+        options.mode = static_cast<Mode>(below(11));
+        CHECK(blend(to, from, options));
+      }
+    }
+  }
+}
+
+std::int64_t wild_number() {
+  static const std::int64_t edges[] = {least, -(1LL << 32), -(1LL << 31), 1LL << 31, 1LL << 32, 1LL << 62, most};
+  return below(8) == 0 ? edges[below(7)] : below(40) - 4;
+}
+
+Rect wild_rect() { return {wild_number(), wild_number(), wild_number(), wild_number()}; }
+
+void no_numbers_crash_it() {
+  FencedPages pages(2);
+  const auto wild_image = [&](int i) {
+    return Image{pages.at(i), pages.page, wild_number(), wild_number(), below(4) ? 144 : wild_number()};
+  };
+
+  int drawn = 0;
+  for (int i = 0; i < 200000; i++) {
+    Options options;
+    options.to = {wild_number(), wild_number()};
+    if (below(2)) options.area = wild_rect();
+    if (below(4) == 0) options.clip = wild_rect();
+    options.mode = Mode::difference;
+    const Result result = blend(wild_image(0), wild_image(1), options);
+    CHECK(result.status != Status::bad_argument);
+    drawn += !result.changed.empty();
+  }
+  CHECK(drawn > 1000);
+}
+
+}  // namespace
+
+int main() {
+  every_option_reaches_the_library();
+  refusals_change_nothing();
+  padding_is_neither_read_nor_written();
+  no_numbers_crash_it();
+  std::puts("The C++ tests passed.");
+}

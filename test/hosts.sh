@@ -1,0 +1,16 @@
+#!/bin/sh
+# Builds the library for C++, and runs the C++ tests. It runs in the package's folder.
+set -eu
+
+out=dist/test
+stet build layer_blend.stet --lib c -o $out
+cc -O2 -c $out/layer_blend_rt.c -o $out/rt.o
+cc -O2 -c $out/layer_blend_try.c -o $out/try.o
+
+compile() {
+  c++ -std=c++17 -O2 -Wall -Wextra -Werror -I$out "hosts/cpp/$1.cpp" \
+    $out/rt.o $out/try.o $out/liblayer_blend.a -pthread -o "$out/$1"
+}
+
+compile tests
+$out/tests
