@@ -1,6 +1,6 @@
 // Blends one rectangle of pixels onto another, in place.
 import ./geometry { Rect }
-import ./plan { Refusal, Request }
+import ./plan { Mask, Refusal, Request }
 import ./run { Span, blend_run }
 
 const nothing = Rect { x: 0, y: 0, width: 0, height: 0 }
@@ -19,8 +19,9 @@ fn grown(rect: Rect, span: Span?, x: Size, y: Size) -> Rect {
 
 // Blends from one buffer onto another. Returns the smallest rectangle that holds every pixel of the
 // destination that changed, which is all zeros if none did.
-export fn blend(edit destination: [u8], source: [u8], request: Request) -> Rect fails Refusal {
-  plan = request.plan(destination.size, source.size) else return nothing
+export fn blend(edit destination: [u8], source: [u8], request: Request, mask: Mask?) -> Rect
+    fails Refusal {
+  plan = request.plan(destination.size, source.size, mask) else return nothing
   row_size = 4 * plan.width
   var changed = nothing
   for row in 0..plan.height {
@@ -28,6 +29,7 @@ export fn blend(edit destination: [u8], source: [u8], request: Request) -> Rect 
     span = blend_run(
       edit destination[to..to + row_size],
       source[from..from + row_size],
+      plan.levels(mask, row),
       request.recipe,
       request.opacity,
     )

@@ -2,7 +2,7 @@ import random
 import ./geometry { Layout, Point }
 import ./model
 import ./pixel { Format, Recipe }
-import ./scenes { any_bytes, any_request, size_of }
+import ./scenes { any_bytes, any_layout, any_point, any_request, size_of }
 
 const straight = Format { order: :rgba, alpha: :straight }
 const normal = Recipe { source: straight, destination: straight, mode: :normal }
@@ -13,9 +13,10 @@ fn whole(layout: Layout) -> Request {
   Request { source: layout, destination: layout, area, to: Point { x: 0, y: 0 }, recipe: normal }
 }
 
-fn expect_model(canvas: [u8], source: [u8], request: Request) {
+fn expect_model(canvas: [u8], source: [u8], request: Request, mask: Mask? = none) {
   var actual = copy canvas, expected = copy canvas
-  expect blend(edit actual, source, request) == model.blend(edit expected, source, request)
+  changed = blend(edit actual, source, request, mask)
+  expect changed == model.blend(edit expected, source, request, mask)
   expect actual == expected
 }
 
@@ -24,6 +25,26 @@ test "a paste agrees with the model" (seed: u64, recipe: Recipe) {
   request = any_request(edit rng, recipe)
   canvas = any_bytes(edit rng, size_of(request.destination, 4))
   expect_model(canvas, any_bytes(edit rng, size_of(request.source, 4)), request)
+}
+
+test "a paste through a mask agrees with the model" (seed: u64, recipe: Recipe) {
+  var rng = random.new(seed)
+  request = any_request(edit rng, recipe)
+  layout = any_layout(edit rng, 1)
+  bytes = any_bytes(edit rng, size_of(layout, 1))
+  mask = Mask { bytes, layout, at: any_point(edit rng) }
+  canvas = any_bytes(edit rng, size_of(request.destination, 4))
+  expect_model(canvas, any_bytes(edit rng, size_of(request.source, 4)), request, mask)
+}
+
+test "a mask and an opacity both scale the source" {
+  var canvas: List<u8> = [0, 0, 0, 255, 0, 0, 0, 255, 0, 0, 0, 255]
+  request = Request { ..whole(Layout { width: 3, height: 1, stride: 12 }), opacity: 102 }
+  levels: [u8; 3] = [0, 100, 255]
+  mask = Mask { bytes: levels, layout: Layout { width: 3, height: 1, stride: 3 }, at: request.to }
+  expect blend(edit canvas, [u8(255); 12], request, mask)
+    == Rect { x: 1, y: 0, width: 2, height: 1 }
+  expect canvas == [0, 0, 0, 255, 40, 40, 40, 255, 102, 102, 102, 255]
 }
 
 test "a paste from and to anywhere at all agrees with the model" (
@@ -38,7 +59,7 @@ test "a paste from and to anywhere at all agrees with the model" (
     expect_model(before, source, request)
   } else {
     var canvas = copy before
-    expect blend(edit canvas, source, request) fails :negative_size
+    expect blend(edit canvas, source, request, none) fails :negative_size
     expect canvas == before
   }
 }
@@ -49,18 +70,23 @@ test "the rectangle leaves out pixels that are transparent, or already the right
   source[..16].fill(255)
   source[16 + 2 * 4 + 3] = 9
   source[32 + 1 * 4 + 3] = 9
-  expect blend(edit canvas, source, whole(layout)) == Rect { x: 1, y: 1, width: 2, height: 2 }
+  expect blend(edit canvas, source, whole(layout), none) == Rect { x: 1, y: 1, width: 2, height: 2 }
 }
 
 test "padding keeps its bytes" {
   var canvas = List.filled(12, u8(7))
-  _ = blend(edit canvas, [u8(255); 12], whole(Layout { width: 1, height: 2, stride: 6, offset: 1 }))
+  _ = blend(
+    edit canvas,
+    [u8(255); 12],
+    whole(Layout { width: 1, height: 2, stride: 6, offset: 1 }),
+    none,
+  )
   expect canvas == [7, 255, 255, 255, 255, 7, 7, 255, 255, 255, 255, 7]
 }
 
 test "a source that's a byte short is refused before any row is blended" {
   var canvas = List.filled(8, u8(7))
   request = whole(Layout { width: 1, height: 2, stride: 4 })
-  expect blend(edit canvas, [u8(255); 7], request) fails :bad_source
+  expect blend(edit canvas, [u8(255); 7], request, none) fails :bad_source
   expect canvas.all(byte => byte == 7)
 }

@@ -3,7 +3,7 @@
 // functions. `blend` calls only `Recipe.blend`, which pixel.tests compares with `exact_pixel`.
 import ./geometry { Layout, Rect }
 import ./pixel { Format, Mode, Recipe }
-import ./plan { Request }
+import ./plan { Mask, Request }
 
 // Returns the position of the channel 'r', 'g', 'b' or 'a' among a pixel's bytes.
 pub fn position(format: Format, channel: u8) -> Int {
@@ -74,7 +74,7 @@ fn locate(layout: Layout, pixel_size: Int, x: i128, y: i128) -> Int? {
 }
 
 // Asks of each pixel of the destination whether the request reaches it, and so does no clipping.
-pub fn blend(edit destination: [u8], source: [u8], request: Request) -> Rect {
+pub fn blend(edit destination: [u8], source: [u8], request: Request, mask: Mask?) -> Rect {
   Request { area, to, .. } = request
   var columns = List<Int>(), rows = List<Int>()
   for y in 0..request.destination.height {
@@ -85,8 +85,14 @@ pub fn blend(edit destination: [u8], source: [u8], request: Request) -> Rect {
       (source_x, source_y) = (i128(area.x) + (x - to.x), i128(area.y) + (y - to.y))
       from = locate(request.source, 4, source_x, source_y) else continue
       at = locate(request.destination, 4, x, y) else panic("it's in the destination")
+      var coverage = Int(request.opacity)
+      if mask is some(m) {
+        level_at = locate(m.layout, 1, i128(x) - i128(m.at.x), i128(y) - i128(m.at.y)) else continue
+        coverage = (F64(coverage) * F64(m.bytes[level_at]) / 255.0).round().to_int_clamped(0, 255)
+      }
+
       before = destination.load_le32(at)
-      after = request.recipe.blend(source.load_le32(from), before, request.opacity)
+      after = request.recipe.blend(source.load_le32(from), before, u32(coverage))
       destination.store_le32(at, after)
       if after != before {
         columns.push(x)

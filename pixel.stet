@@ -89,6 +89,9 @@ inline fn blended_amount(mode: Mode, top: Ink, bottom: Ink, coverage: Level) -> 
   covered * coverage + bottom.amount * (65_025 - top.alpha * coverage)
 }
 
+// Returns how much of a source pixel shows through a mask's level and an opacity.
+pub inline fn coverage_of(mask: Level, opacity: Level) -> Level { (mask * opacity + 127) / 255 }
+
 // What stays the same for every pixel of one call.
 pub data Recipe { source: Format, destination: Format, mode: Mode }
 

@@ -15,7 +15,7 @@ const paste = Request {
 
 // Returns the rectangle that's left, and the first source byte that it reads.
 fn clipped(request: Request) -> (Int, Int, Int, Int, Int)? {
-  plan = try request.plan(800, 60)
+  plan = try request.plan(800, 60, none)
   expect plan.destination.start == 100 * plan.y + 4 * plan.x
   (plan.x, plan.y, plan.width, plan.height, plan.source.start)
 }
@@ -53,8 +53,16 @@ test "a clip rectangle limits the paste" {
 test "a short buffer or a negative size is refused, even if nothing would be drawn" {
   away = Request { ..paste, to: Point { x: 99, y: 99 } }
   backward = Rect { x: 2, y: 2, width: -1, height: 1 }
-  expect away.plan(739, 60) fails :bad_destination
-  expect away.plan(800, 55) fails :bad_source
-  expect Request { ..away, area: backward }.plan(800, 60) fails :negative_size
-  expect Request { ..away, clip: backward }.plan(800, 60) fails :negative_size
+  expect away.plan(739, 60, none) fails :bad_destination
+  expect away.plan(800, 55, none) fails :bad_source
+  expect Request { ..away, area: backward }.plan(800, 60, none) fails :negative_size
+  expect Request { ..away, clip: backward }.plan(800, 60, none) fails :negative_size
+}
+
+test "a mask limits the paste, and has to fit in its buffer" {
+  (layout, bytes) = (Layout { width: 3, height: 3, stride: 5 }, [u8(0); 13])
+  mask = Mask { bytes, layout, at: Point { x: 2, y: -1 } }
+  plan = paste.plan(800, 60, mask) else panic("something is left")
+  expect (plan.x, plan.y, plan.width, plan.height, plan.mask.start) == (2, 0, 2, 2, 5)
+  expect paste.plan(800, 60, Mask { ..mask, bytes: bytes[1..] }) fails :bad_mask
 }

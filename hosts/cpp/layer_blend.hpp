@@ -69,10 +69,20 @@ struct BasicImage {
 using Image = BasicImage<std::uint8_t>;
 using ConstImage = BasicImage<const std::uint8_t>;
 
+// One byte for each pixel, from 0, which hides the source, to 255, which shows it in full. Nothing
+// outside the mask is blended.
+struct Mask {
+  const std::uint8_t *data = nullptr;
+  std::size_t size = 0;
+  std::int64_t width = 0, height = 0, stride = 0;
+  Point at = {};  // The pixel of the destination that the mask's top left pixel lies over.
+};
+
 struct Options {
   Point to;                  // Where the top left corner of `area` goes in the destination.
   std::optional<Rect> area;  // The part of the source to blend. The default is all of it.
   std::optional<Rect> clip;  // The part of the destination that may change.
+  std::optional<Mask> mask;
   Mode mode = Mode::normal;
   std::uint8_t opacity = 255;
 };
@@ -82,6 +92,7 @@ enum class Status {
   ok,
   bad_destination,  // It has a negative size, its rows overlap, or it doesn't fit in its buffer.
   bad_source,       // The same, of the source.
+  bad_mask,         // The same, of the mask.
   negative_size,    // `area` or `clip` has a negative width or height.
   bad_argument,     // An Order, Alpha or Mode isn't one of those above, or the buffers overlap.
 };
@@ -127,10 +138,16 @@ inline layer_blend_Request request_for(const Image &destination, const ConstImag
   return request;
 }
 
+inline layer_blend_MaskOrNone to_c(const std::optional<Mask> &mask) {
+  if (!mask) return {};
+  return {true, {{mask->data, size_of(*mask)}, layout_of(*mask), {mask->at.x, mask->at.y}}};
+}
+
 inline Status status_of(layer_blend_Refusal refusal) {
   switch (refusal) {
     case layer_blend_Refusal_bad_destination: return Status::bad_destination;
     case layer_blend_Refusal_bad_source: return Status::bad_source;
+    case layer_blend_Refusal_bad_mask: return Status::bad_mask;
     case layer_blend_Refusal_negative_size: return Status::negative_size;
   }
   __builtin_unreachable();
@@ -142,12 +159,13 @@ inline Status status_of(layer_blend_Refusal refusal) {
 inline Result blend(const Image &destination, const ConstImage &source,
                     const Options &options = {}) noexcept {
   const layer_blend_Request request = detail::request_for(destination, source, options);
+  const layer_blend_MaskOrNone mask = detail::to_c(options.mask);
   layer_blend_RectOrRefusal answer;
 
   // The plain form of the call would end the process on an argument that its entry point rejects.
   const layer_blend_TryStatus ending =
       layer_blend_try_blend(nullptr, {destination.data, detail::size_of(destination)},
-                            {source.data, detail::size_of(source)}, &request, &answer);
+                            {source.data, detail::size_of(source)}, &request, mask, &answer);
 
   if (ending != layer_blend_RETURNED) return {Status::bad_argument, {}};
   if (answer.kind != layer_blend_RectOrRefusal_ok) return {detail::status_of(answer.failed), {}};

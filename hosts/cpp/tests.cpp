@@ -58,8 +58,8 @@ class FencedPages {
   std::uint8_t *at(std::size_t i) const { return start_ + (2 * i + 1) * page; }
 
   // Returns a picture with a row in each page, so that a fence is right before or after every row.
-  Image rows(std::int64_t width, std::int64_t height, bool is_at_end) const {
-    const std::size_t row_size = 4 * width, stride = 2 * page;
+  Image rows(std::int64_t width, std::int64_t height, bool is_at_end, int pixel_size = 4) const {
+    const std::size_t row_size = pixel_size * width, stride = 2 * page;
     std::uint8_t *data = at(0) + (is_at_end ? page - row_size : 0);
     return {data, (height - 1) * stride + row_size, width, height, std::int64_t(stride)};
   }
@@ -90,16 +90,26 @@ void every_option_reaches_the_library() {
   CHECK(window == expected);
 }
 
+void a_mask_lies_where_it_is_put() {
+  Bytes canvas(3 * 2 * 4, 0), layer(3 * 2 * 4, 255), levels = {0, 80, 99, 0, 0};
+  Options options;
+  options.mask = Mask{levels.data(), levels.size(), 2, 2, 3, {1, 0}};
+  CHECK(blend(view(canvas, 3, 2), view(layer, 3, 2), options).changed == (Rect{2, 0, 1, 1}));
+  CHECK(canvas[8] == 255 && canvas[11] == 80);
+}
+
 void refusals_change_nothing() {
   Bytes canvas(16, 7), layer(16, 255);
   const Image to = view(canvas, 2, 2), from = view(layer, 2, 2);
-  Options backward, unknown;
+  Options backward, unknown, short_mask;
+  short_mask.mask = Mask{layer.data(), 3, 2, 2, 2};
   backward.area = Rect{2, 2, -2, -2};
   unknown.mode = static_cast<Mode>(99);
 
   CHECK(blend(view(canvas, 2, 3), from).status == Status::bad_destination);
   CHECK(blend(Image{nullptr, 16, 2, 2, 8}, from).status == Status::bad_destination);
   CHECK(blend(to, view(layer, 3, 2)).status == Status::bad_source);
+  CHECK(blend(to, from, short_mask).status == Status::bad_mask);
   CHECK(blend(to, from, backward).status == Status::negative_size);
   CHECK(blend(to, from, unknown).status == Status::bad_argument);
   CHECK(canvas == Bytes(16, 7));
@@ -110,13 +120,16 @@ void refusals_change_nothing() {
 
 // Comparing bytes afterward wouldn't notice padding that's written with the value that it had.
 void padding_is_neither_read_nor_written() {
-  FencedPages canvas(3), layer(3);
+  FencedPages canvas(3), layer(3), levels(3);
   for (std::int64_t width = 1; width <= 70; width++) {
     for (bool is_at_end : {false, true}) {
       const Image to = canvas.rows(width, 3, is_at_end), from = layer.rows(width, 3, is_at_end);
       Options options;
       for (options.to.x = -width; options.to.x <= width; options.to.x++) {
         options.to.y = below(5) - 2;
+        const Image mask = levels.rows(width, 3, is_at_end, 1);
+        options.mask = Mask{mask.data, mask.size, width, 3, mask.stride, options.to};
+        if (below(2)) options.mask.reset();
         options.mode = static_cast<Mode>(below(11));
         CHECK(blend(to, from, options));
       }
@@ -132,7 +145,7 @@ std::int64_t wild_number() {
 Rect wild_rect() { return {wild_number(), wild_number(), wild_number(), wild_number()}; }
 
 void no_numbers_crash_it() {
-  FencedPages pages(2);
+  FencedPages pages(3);
   const auto wild_image = [&](int i) {
     return Image{pages.at(i), pages.page, wild_number(), wild_number(), below(4) ? 144 : wild_number()};
   };
@@ -143,6 +156,10 @@ void no_numbers_crash_it() {
     options.to = {wild_number(), wild_number()};
     if (below(2)) options.area = wild_rect();
     if (below(4) == 0) options.clip = wild_rect();
+    if (below(4) == 0) {
+      const Image mask = wild_image(2);
+      options.mask = Mask{mask.data, mask.size, mask.width, mask.height, mask.stride, {wild_number(), wild_number()}};
+    }
     options.mode = Mode::difference;
     const Result result = blend(wild_image(0), wild_image(1), options);
     CHECK(result.status != Status::bad_argument);
@@ -155,6 +172,7 @@ void no_numbers_crash_it() {
 
 int main() {
   every_option_reaches_the_library();
+  a_mask_lies_where_it_is_put();
   refusals_change_nothing();
   padding_is_neither_read_nor_written();
   no_numbers_crash_it();
