@@ -90,3 +90,49 @@ test "a source that's a byte short is refused before any row is blended" {
   expect blend(edit canvas, [u8(255); 7], request, none) fails :bad_source
   expect canvas.all(byte => byte == 7)
 }
+
+// The model reads from a copy of the memory as it was.
+fn expect_copy(edit rng: random.Rng, request: Request, mask: Mask? = none) {
+  (destination_end, source_end) = (size_of(request.destination, 4), size_of(request.source, 4))
+  before = any_bytes(edit rng, max(destination_end, source_end))
+  var actual = copy before, expected = copy before
+  changed = blend_within(edit actual, destination_end, source_end, request, mask)
+  expect changed == model.blend(edit expected, before, request, mask)
+  expect actual == expected
+}
+
+test "overlapping pictures blend as a copy would" (seed: u64, recipe: Recipe, is_masked: Bool) {
+  var rng = random.new(seed)
+  request = any_request(edit rng, recipe)
+  layout = any_layout(edit rng, 1)
+  bytes = any_bytes(edit rng, size_of(layout, 1))
+  mask = Mask { bytes, layout, at: any_point(edit rng) }
+  expect_copy(edit rng, request, if is_masked { mask } else { none })
+}
+
+test "a picture of several pieces to a row scrolls in every direction, through a mask" {
+  var rng = random.new(2)
+  layout = Layout { width: 2 * piece_width + 21, height: 2, stride: 9 * piece_width }
+  to = Point { x: each(-piece_width - 1, -1, 0, 1, piece_width + 1), y: each(-1, 0, 1) }
+  bytes = any_bytes(edit rng, size_of(layout, 1))
+  expect_copy(edit rng, Request { ..whole(layout), to }, Mask { bytes, layout, at: to })
+}
+
+test "rows may cross, so that some move forward in memory and others back" {
+  var rng = random.new(3)
+  loose = Layout { width: 3, height: 9, stride: 17 }
+  for offset in 0..45 {
+    tight = Layout { ..loose, stride: 12, offset }
+    expect_copy(edit rng, Request { ..whole(loose), destination: tight })
+    expect_copy(edit rng, Request { ..whole(loose), source: tight })
+  }
+}
+
+test "a picture in shared memory has to fit before its own end" {
+  var memory = List.filled_by(16, i => u8(200 + i))
+  request = Request { ..whole(Layout { width: 2, height: 1, stride: 8 }), to: Point { x: 1, y: 0 } }
+  end = each(-1, 7, 17)
+  expect blend_within(edit memory, end, 8, request, none) fails :bad_destination
+  expect blend_within(edit memory, 8, end, request, none) fails :bad_source
+  expect memory == List.filled_by(16, i => u8(200 + i))
+}

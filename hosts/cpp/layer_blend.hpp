@@ -2,6 +2,7 @@
 // It keeps no state, allocates nothing and never throws.
 #pragma once
 
+#include <algorithm>
 #include <cstddef>
 #include <cstdint>
 #include <optional>
@@ -94,7 +95,8 @@ enum class Status {
   bad_source,       // The same, of the source.
   bad_mask,         // The same, of the mask.
   negative_size,    // `area` or `clip` has a negative width or height.
-  bad_argument,     // An Order, Alpha or Mode isn't one of those above, or the buffers overlap.
+  mask_overlaps,    // The mask's buffer overlaps the destination's, or a source's that does.
+  bad_argument,     // An Order, Alpha or Mode isn't one of those above.
 };
 
 struct [[nodiscard]] Result {
@@ -153,23 +155,56 @@ inline Status status_of(layer_blend_Refusal refusal) {
   __builtin_unreachable();
 }
 
+// The addresses of a buffer. They're numbers, since C++ can't compare pointers into two objects.
+struct Extent {
+  std::uintptr_t start, end;
+
+  bool overlaps(const Extent &other) const {
+    return std::max(start, other.start) < std::min(end, other.end);
+  }
+};
+
+template <typename View>
+Extent extent_of(const View &view) {
+  const auto start = reinterpret_cast<std::uintptr_t>(view.data);
+  return {start, start + size_of(view)};
+}
+
+// The plain forms of the library's calls would end the process on an argument that their entry
+// point rejects, so this header uses the `try` forms. Such a call hasn't begun.
+inline Result result_of(layer_blend_TryStatus ending, const layer_blend_RectOrRefusal &answer) {
+  if (ending != layer_blend_RETURNED) return {Status::bad_argument, {}};
+  if (answer.kind != layer_blend_RectOrRefusal_ok) return {status_of(answer.failed), {}};
+  return {Status::ok, {answer.ok.x, answer.ok.y, answer.ok.width, answer.ok.height}};
+}
+
 }  // namespace detail
 
-// Blends `source` onto `destination`. Whatever falls outside either of them is left out.
+// Blends `source` onto `destination`. Whatever falls outside either of them is left out. If they
+// overlap, the result is what a separate copy of the source would have given.
 inline Result blend(const Image &destination, const ConstImage &source,
                     const Options &options = {}) noexcept {
-  const layer_blend_Request request = detail::request_for(destination, source, options);
-  const layer_blend_MaskOrNone mask = detail::to_c(options.mask);
-  layer_blend_RectOrRefusal answer;
+  using namespace detail;
+  layer_blend_Request request = request_for(destination, source, options);
+  const layer_blend_MaskOrNone mask = to_c(options.mask);
+  layer_blend_RectOrRefusal answer{};
 
-  // The plain form of the call would end the process on an argument that its entry point rejects.
-  const layer_blend_TryStatus ending =
-      layer_blend_try_blend(nullptr, {destination.data, detail::size_of(destination)},
-                            {source.data, detail::size_of(source)}, &request, mask, &answer);
+  // The library can't be lent the same bytes twice, so buffers that overlap are passed as one.
+  const Extent to = extent_of(destination), from = extent_of(source);
+  const bool is_shared = to.overlaps(from);
+  const Extent edited = is_shared ? Extent{std::min(to.start, from.start), std::max(to.end, from.end)} : to;
+  if (options.mask && edited.overlaps(extent_of(*options.mask))) return {Status::mask_overlaps, {}};
 
-  if (ending != layer_blend_RETURNED) return {Status::bad_argument, {}};
-  if (answer.kind != layer_blend_RectOrRefusal_ok) return {detail::status_of(answer.failed), {}};
-  return {Status::ok, {answer.ok.x, answer.ok.y, answer.ok.width, answer.ok.height}};
+  const layer_blend_MutableBytes memory = {reinterpret_cast<std::uint8_t *>(edited.start), edited.end - edited.start};
+  if (!is_shared) {
+    const layer_blend_Bytes bytes = {source.data, size_of(source)};
+    return result_of(layer_blend_try_blend(nullptr, memory, bytes, &request, mask, &answer), answer);
+  }
+
+  request.destination.offset = to.start - edited.start;
+  request.source.offset = from.start - edited.start;
+  const std::int64_t to_end = to.end - edited.start, from_end = from.end - edited.start;
+  return result_of(layer_blend_try_blend_within(nullptr, memory, to_end, from_end, &request, mask, &answer), answer);
 }
 
 }  // namespace layer_blend

@@ -118,6 +118,54 @@ void refusals_change_nothing() {
   CHECK(blend(to, from).changed == (Rect{0, 0, 2, 2}));
 }
 
+// Two pictures of any strides, at any bytes of one block, which mostly overlap.
+void overlap_gives_what_a_copy_would() {
+  Bytes memory(16000);
+  const auto any_image = [&] {
+    const std::int64_t width = 1 + below(below(4) ? 30 : 700), height = 1 + below(5);
+    const std::int64_t stride = 4 * width + below(40);
+    const std::size_t size = (height - 1) * stride + 4 * width;
+    return Image{&memory[below(300)], size, width, height, stride, Order(below(4)), Alpha(below(3))};
+  };
+
+  for (int i = 0; i < 20000; i++) {
+    fill_with_noise(memory.data(), memory.size());
+    const Image to = any_image(), from = any_image();
+    Options options;
+    options.to = {below(9) - 4, below(3) - 1};
+    options.mode = Mode(below(11));
+
+    Bytes expected = memory, separate = memory;
+    Image expected_to = to, separate_from = from;
+    expected_to.data = &expected[to.data - memory.data()];
+    separate_from.data = &separate[from.data - memory.data()];
+    const Result wanted = blend(expected_to, separate_from, options), actual = blend(to, from, options);
+    CHECK(wanted && actual && actual.changed == wanted.changed);
+    CHECK(memory == expected);
+  }
+}
+
+void overlap_is_refused_only_for_a_mask_or_a_bad_picture() {
+  Bytes memory(64);
+  fill_with_noise(memory.data(), memory.size());
+  const Bytes before = memory;
+  const Image first = {&memory[0], 16, 2, 2, 8}, second = {&memory[8], 16, 2, 2, 8};
+  const Image apart = {&memory[40], 16, 2, 2, 8}, too_short = {&memory[0], 15, 2, 2, 8};
+  const auto mask_at = [&](int at) {
+    Options options;
+    options.mask = Mask{&memory[at], 4, 2, 2, 2};
+    return options;
+  };
+
+  CHECK(blend(first, apart, mask_at(15)).status == Status::mask_overlaps);
+  CHECK(blend(first, second, mask_at(23)).status == Status::mask_overlaps);
+  CHECK(blend(too_short, second).status == Status::bad_destination);
+  CHECK(blend(second, too_short).status == Status::bad_source);
+  CHECK(memory == before);
+  CHECK(blend(first, apart, mask_at(16)) && blend(first, apart, mask_at(40)));
+  CHECK(blend(first, second, mask_at(24)));
+}
+
 // Comparing bytes afterward wouldn't notice padding that's written with the value that it had.
 void padding_is_neither_read_nor_written() {
   FencedPages canvas(3), layer(3), levels(3);
@@ -132,6 +180,7 @@ void padding_is_neither_read_nor_written() {
         if (below(2)) options.mask.reset();
         options.mode = static_cast<Mode>(below(11));
         CHECK(blend(to, from, options));
+        CHECK(blend(to, to, options));
       }
     }
   }
@@ -161,7 +210,7 @@ void no_numbers_crash_it() {
       options.mask = Mask{mask.data, mask.size, mask.width, mask.height, mask.stride, {wild_number(), wild_number()}};
     }
     options.mode = Mode::difference;
-    const Result result = blend(wild_image(0), wild_image(1), options);
+    const Result result = blend(wild_image(0), wild_image(below(2)), options);
     CHECK(result.status != Status::bad_argument);
     drawn += !result.changed.empty();
   }
@@ -174,6 +223,8 @@ int main() {
   every_option_reaches_the_library();
   a_mask_lies_where_it_is_put();
   refusals_change_nothing();
+  overlap_gives_what_a_copy_would();
+  overlap_is_refused_only_for_a_mask_or_a_bad_picture();
   padding_is_neither_read_nor_written();
   no_numbers_crash_it();
   std::puts("The C++ tests passed.");
