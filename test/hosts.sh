@@ -1,5 +1,5 @@
 #!/bin/sh
-# Builds the library for C++, and runs the C++ tests and the demo. It runs in the package's folder.
+# Builds the library for C++, and runs the C++ tests, demo and benchmark.
 set -eu
 
 out=dist/test
@@ -19,3 +19,6 @@ compile demo
 $out/demo $out/demo.ppm > $out/demo.txt
 grep -q '^off a corner  *changed 60 x 76 at (0, 324)$' $out/demo.txt
 grep -q '^far away  *changed 0 x 0 at (0, 0)$' $out/demo.txt
+
+compile bench
+$out/bench 1920 1080
