@@ -1,4 +1,7 @@
 // How a pixel is stored, and what blending does to one.
+import masks
+
+part block
 
 // A channel's value, an alpha or a coverage, where 255 stands for 1.
 pub type Level = u32 where it <= 255
@@ -15,7 +18,13 @@ pub table Order | red: Shift | green: Shift | blue: Shift | alpha: Shift {
 }
 
 // What a pixel's alpha byte means. With `opaque` it means nothing, and it keeps its value.
-pub type Alpha = straight | premultiplied | opaque
+// The columns let vector code read all three kinds alike, with a `max` in place of a branch. A
+// color is capped at its alpha and multiplied by its alpha, unless a column raises that to 255.
+pub table Alpha | least_alpha: Level | least_cap: Level | least_factor: Level {
+  straight      | 0                  | 255              | 0
+  premultiplied | 0                  | 0                | 255
+  opaque        | 255                | 255              | 255
+}
 
 pub data Format { order: Order, alpha: Alpha }
 
@@ -39,15 +48,14 @@ data Ink { amount: u32, alpha: Level } where amount <= 255 * alpha
 inline fn level_at(pixel: u32, shift: Shift) -> Level { (pixel >> shift) & 255 }
 
 pub inline fn Format.alpha_of(self, pixel: u32) -> Level {
-  if @alpha is :opaque { 255 } else { level_at(pixel, @order.alpha) }
+  max(level_at(pixel, @order.alpha), @alpha.least_alpha)
 }
 
 // A premultiplied color that's above its alpha isn't valid, and counts as full strength.
 inline fn Format.ink_of(self, pixel: u32, shift: Shift) -> Ink {
   alpha = @alpha_of(pixel)
-  color = level_at(pixel, shift)
-  amount = if @alpha is :premultiplied { 255 * min(color, alpha) } else { color * alpha }
-  Ink { amount, alpha }
+  color = min(level_at(pixel, shift), max(alpha, @alpha.least_cap))
+  Ink { amount: color * max(alpha, @alpha.least_factor), alpha }
 }
 
 // Returns the mode's color for the part of a pixel that both inks cover, times the size of that
@@ -85,8 +93,9 @@ inline fn blended_alpha(top: Level, bottom: Level, coverage: Level) -> u32 {
 inline fn blended_amount(mode: Mode, top: Ink, bottom: Ink, coverage: Level) -> u32 {
   claim result <= 255 * blended_alpha(top.alpha, bottom.alpha, coverage)
 
+  // The operators can't wrap. They only keep a guard out of the vector code.
   covered = top.amount * (255 - bottom.alpha) + mixed(mode, top, bottom)
-  covered * coverage + bottom.amount * (65_025 - top.alpha * coverage)
+  covered *% coverage +% bottom.amount * (65_025 - top.alpha * coverage)
 }
 
 // Returns how much of a source pixel shows through a mask's level and an opacity.
@@ -98,19 +107,42 @@ pub data Recipe { source: Format, destination: Format, mode: Mode }
 // Returns what the pixel `bottom` becomes when `top` is blended onto it. `coverage` scales the
 // alpha of `top`. Each channel is rounded at the end, so a faint layer keeps its colors.
 pub fn Recipe.blend(self, top: u32, bottom: u32, coverage: Level) -> u32 {
-  (from, to) = (@source.order, @destination.order)
-  top_alpha = @source.alpha_of(top)
-  weight = blended_alpha(top_alpha, @destination.alpha_of(bottom), coverage)
+  weight = @weight(top, bottom, coverage)
   alpha = (weight + 32_512) / 65_025
-  if top_alpha == 0 or coverage == 0 or alpha == 0 { return bottom }
+  if @source.alpha_of(top) == 0 or coverage == 0 or alpha == 0 { return bottom }
 
+  (from, to) = (@source.order, @destination.order)
   divisor = if @destination.alpha is :premultiplied { 16_581_375 } else { weight }
-  alpha_byte = if @destination.alpha is :opaque { level_at(bottom, to.alpha) } else { alpha }
-  var pixel = alpha_byte << to.alpha
-  for (a, b) in [(from.red, to.red), (from.green, to.green), (from.blue, to.blue)] {
-    amount = blended_amount(@mode, @source.ink_of(top, a), @destination.ink_of(bottom, b), coverage)
-    pixel |= ((amount + divisor / 2) / divisor) << b
-  }
+  red = rounded(@amount(@mode, top, bottom, coverage, from.red, to.red), divisor)
+  green = rounded(@amount(@mode, top, bottom, coverage, from.green, to.green), divisor)
+  blue = rounded(@amount(@mode, top, bottom, coverage, from.blue, to.blue), divisor)
+  @destination.pack(red, green, blue, alpha, bottom)
+}
 
-  pixel
+fn rounded(amount: u32, divisor: u32) -> u32 { (amount + divisor / 2) / divisor }
+
+inline fn Recipe.weight(self, top: u32, bottom: u32, coverage: Level) -> u32 {
+  blended_alpha(@source.alpha_of(top), @destination.alpha_of(bottom), coverage)
+}
+
+inline fn Recipe.amount(
+  self,
+  mode: Mode,
+  top: u32,
+  bottom: u32,
+  coverage: Level,
+  from: Shift,
+  to: Shift,
+) -> u32 {
+  blended_amount(mode, @source.ink_of(top, from), @destination.ink_of(bottom, to), coverage)
+}
+
+// Returns the pixel that has these levels, to replace the pixel `was`. An opaque format's
+// `least_alpha` has every bit set, so it keeps the alpha byte of `was`.
+inline fn Format.pack(self, red: u32, green: u32, blue: u32, alpha: u32, was: u32) -> u32 {
+  alpha_byte = (level_at(was, @order.alpha) & @alpha.least_alpha) | (alpha & ~@alpha.least_alpha)
+  (red <<% @order.red)
+    | (green <<% @order.green)
+    | (blue <<% @order.blue)
+    | (alpha_byte <<% @order.alpha)
 }

@@ -1,3 +1,4 @@
+import random
 import ./model
 
 const straight = Format { order: :rgba, alpha: :straight }
@@ -80,4 +81,36 @@ test "a transparent pixel changes nothing, even if it has a color" (
 ) {
   source = Format { order: :rgba, alpha: each(Alpha.straight, Alpha.premultiplied) }
   expect Recipe { ..recipe, source }.blend_bytes([255, 9, 80, 0], bottom) == bottom
+}
+
+fn any_words(edit rng: random.Rng, format: Format, is_solid: Bool) -> Words {
+  var words = [u32(0); lanes]
+  for edit word in words {
+    alpha: u32 = if is_solid { 255 } else { any_level(edit rng) }
+    word = format.pack(any_level(edit rng), any_level(edit rng), any_level(edit rng), alpha, 99)
+  }
+
+  words
+}
+
+fn any_level(edit rng: random.Rng) -> Level {
+  u32(if rng.below(2) == 0 { rng.below(256) } else { [0, 1, 254, 255][rng.below(4)] })
+}
+
+// A block only takes a shortcut if all of its lanes allow it, which random pixels never would.
+test "a block gives what its pixels would alone" (any_recipe: Recipe, seed: u64) {
+  var rng = random.new(seed)
+  for shortcuts in 0..16 {
+    recipe = if (shortcuts & 1) == 0 { any_recipe } else { Recipe { ..any_recipe, mode: :normal } }
+    top = any_words(edit rng, recipe.source, (shortcuts & 2) != 0)
+    bottom = any_words(edit rng, recipe.destination, (shortcuts & 4) != 0)
+    var coverage: Levels = [255; lanes]
+    if (shortcuts & 8) == 0 {
+      for edit level in coverage { level = any_level(edit rng) }
+    }
+
+    for k, pixel in recipe.blend_block(top, bottom, coverage) {
+      expect pixel == recipe.blend(top[k], bottom[k], coverage[k])
+    }
+  }
 }

@@ -1,0 +1,175 @@
+// Blends 16 pixels at once, to the same bytes that `Recipe.blend` gives for each.
+//
+// Every loop over `lanes` is meant to become vector instructions, so its body mustn't branch or
+// keep a guard. That's why some of the arithmetic uses wrapping operators, though none of it wraps.
+part of pixel
+
+pub const lanes = 16
+
+pub type Words = [u32; lanes]
+pub type Levels = [Level; lanes]
+
+// The red, green and blue of each lane.
+type Colors = [Words; 3]
+
+pub inline fn Recipe.blend_block(self, top: Words, bottom: Words, coverage: Levels) -> Words {
+  tested claim every k in 0..lanes { result[k] == @blend(top[k], bottom[k], coverage[k]) }
+
+  is_normal = @mode is :normal
+  if is_normal and all_lanes(k => min(@source.alpha_of(top[k]), coverage[k]) == 255) {
+    return @copied(top, bottom)
+  }
+
+  // A straight color has to be divided by its new alpha, unless that's sure to be 1.
+  is_flat =
+    @destination.alpha is :premultiplied or all_lanes(k => @destination.alpha_of(bottom[k]) == 255)
+
+  if is_normal and is_flat and all_lanes(k => coverage[k] == 255) {
+    return @fully_laid_over(top, bottom)
+  }
+
+  colors = if is_normal and is_flat {
+    @laid_over(top, bottom, coverage)
+  } else {
+    @mixed_colors(top, bottom, coverage, is_flat)
+  }
+
+  var out = [u32(0); lanes]
+  for k in 0..lanes {
+    alpha = (@weight(top[k], bottom[k], coverage[k]) + 32_512) / 65_025
+    pixel = @destination.pack(colors[0][k], colors[1][k], colors[2][k], alpha, bottom[k])
+    is_seen = min(min(@source.alpha_of(top[k]), coverage[k]), alpha) > 0
+    out[k] = if is_seen { pixel } else { bottom[k] }
+  }
+
+  out
+}
+
+// Returns whether any pixel of `top` shows at all.
+pub inline fn Recipe.shows(self, top: Words, coverage: Levels) -> Bool {
+  not all_lanes(k => min(@source.alpha_of(top[k]), coverage[k]) == 0)
+}
+
+inline fn all_lanes(holds: fn(masks.Lane16) -> Bool) -> Bool {
+  masks.bitmask_x16(k => not holds(k)) == 0
+}
+
+// Normal mode, where `top` hides `bottom`, so that only the order of the channels may change.
+inline fn Recipe.copied(self, top: Words, bottom: Words) -> Words {
+  var out = [u32(0); lanes]
+  for k in 0..lanes {
+    red = level_at(top[k], @source.order.red)
+    green = level_at(top[k], @source.order.green)
+    blue = level_at(top[k], @source.order.blue)
+    out[k] = @destination.pack(red, green, blue, 255, bottom[k])
+  }
+
+  out
+}
+
+// Normal mode at full coverage, onto pixels that are premultiplied or opaque.
+inline fn Recipe.fully_laid_over(self, top: Words, bottom: Words) -> Words {
+  (from, to) = (@source.order, @destination.order)
+  var out = [u32(0); lanes]
+  for k in 0..lanes {
+    (upper, lower) = (@source.alpha_of(top[k]), @destination.alpha_of(bottom[k]))
+    red = @fully_over(top[k], bottom[k], from.red, to.red)
+    green = @fully_over(top[k], bottom[k], from.green, to.green)
+    blue = @fully_over(top[k], bottom[k], from.blue, to.blue)
+    pixel = @destination.pack(red, green, blue, upper + over_255(lower * (255 - upper)), bottom[k])
+    out[k] = if upper > 0 { pixel } else { bottom[k] }
+  }
+
+  out
+}
+
+inline fn Recipe.fully_over(self, top: u32, bottom: u32, from: Shift, to: Shift) -> u32 {
+  ink = @source.ink_of(top, from)
+  under = min(level_at(bottom, to), @destination.alpha_of(bottom))
+  over_255(ink.amount + under * (255 - ink.alpha))
+}
+
+// Divides a number of up to 255² by 255, to the nearest whole number.
+inline fn over_255(n: u32) -> u32 { (n +% 128 +% ((n +% 128) >> 8)) >> 8 }
+
+// Normal mode, onto pixels that are premultiplied or opaque.
+inline fn Recipe.laid_over(self, top: Words, bottom: Words, coverage: Levels) -> Colors {
+  (from, to) = (@source.order, @destination.order)
+  var colors = [[u32(0); lanes]; 3]
+  for k in 0..lanes {
+    colors[0][k] = @over(top[k], bottom[k], coverage[k], from.red, to.red)
+    colors[1][k] = @over(top[k], bottom[k], coverage[k], from.green, to.green)
+    colors[2][k] = @over(top[k], bottom[k], coverage[k], from.blue, to.blue)
+  }
+
+  colors
+}
+
+inline fn Recipe.over(self, top: u32, bottom: u32, coverage: Level, from: Shift, to: Shift) -> u32 {
+  ink = @source.ink_of(top, from)
+  under = min(level_at(bottom, to), @destination.alpha_of(bottom))
+  (ink.amount * coverage + under * (65_025 - ink.alpha * coverage) + 32_512) / 65_025
+}
+
+// Any mode, onto any pixels.
+inline fn Recipe.mixed_colors(
+  self,
+  top: Words,
+  bottom: Words,
+  coverage: Levels,
+  is_flat: Bool,
+) -> Colors {
+  // Each arm gets a copy of the loop, in which the mode is a constant.
+  var colors = match @mode {
+    :normal => @amounts(:normal, top, bottom, coverage)
+    :multiply => @amounts(:multiply, top, bottom, coverage)
+    :screen => @amounts(:screen, top, bottom, coverage)
+    :overlay => @amounts(:overlay, top, bottom, coverage)
+    :hard_light => @amounts(:hard_light, top, bottom, coverage)
+    :darken => @amounts(:darken, top, bottom, coverage)
+    :lighten => @amounts(:lighten, top, bottom, coverage)
+    :difference => @amounts(:difference, top, bottom, coverage)
+    :exclusion => @amounts(:exclusion, top, bottom, coverage)
+    :add => @amounts(:add, top, bottom, coverage)
+    :subtract => @amounts(:subtract, top, bottom, coverage)
+  }
+
+  if is_flat {
+    for c in 0..3 {
+      for k in 0..lanes { colors[c][k] = (colors[c][k] +% 8_290_687) / 16_581_375 }
+    }
+  } else {
+    for c in 0..3 {
+      for k in 0..lanes {
+        colors[c][k] = long_division(colors[c][k], @weight(top[k], bottom[k], coverage[k]))
+      }
+    }
+  }
+
+  colors
+}
+
+inline fn Recipe.amounts(self, mode: Mode, top: Words, bottom: Words, coverage: Levels) -> Colors {
+  (from, to) = (@source.order, @destination.order)
+  var out = [[u32(0); lanes]; 3]
+  for k in 0..lanes {
+    out[0][k] = @amount(mode, top[k], bottom[k], coverage[k], from.red, to.red)
+    out[1][k] = @amount(mode, top[k], bottom[k], coverage[k], from.green, to.green)
+    out[2][k] = @amount(mode, top[k], bottom[k], coverage[k], from.blue, to.blue)
+  }
+
+  out
+}
+
+// Divides to the nearest whole number, which has to be under 256. Vectors have no instruction for
+// it.
+inline fn long_division(amount: u32, divisor: u32) -> u32 {
+  var rest = amount +% divisor / 2, quotient: u32 = 0
+  for bit in reverse 0..8 {
+    step = divisor <<% bit
+    quotient |= if rest >= step { u32(1) << bit } else { 0 }
+    rest = min(rest, rest -% step)
+  }
+
+  quotient
+}
