@@ -2,23 +2,29 @@
 # Builds the library for C++, and runs the C++ tests, demo and benchmark.
 set -eu
 
-out=dist/test
-stet build layer_blend.stet --lib c -o $out
-cc -O2 -c $out/layer_blend_rt.c -o $out/rt.o
-cc -O2 -c $out/layer_blend_try.c -o $out/try.o
-
-compile() {
-  c++ -std=c++17 -O2 -Wall -Wextra -Werror -I$out "hosts/cpp/$1.cpp" \
-    $out/rt.o $out/try.o $out/liblayer_blend.a -pthread -o "$out/$1"
+build_library() {
+  out=dist/$1
+  shift
+  stet build layer_blend.stet --lib c -o "$out" "$@"
+  cc -O2 -c "$out/layer_blend_rt.c" -o "$out/rt.o"
+  cc -O2 -c "$out/layer_blend_try.c" -o "$out/try.o"
 }
 
-compile tests
-$out/tests
+run() {
+  name=$1
+  shift
+  c++ -std=c++17 -O2 -Wall -Wextra -Werror -I"$out" "hosts/cpp/$name.cpp" \
+    "$out/rt.o" "$out/try.o" "$out/liblayer_blend.a" -pthread -o "$out/$name"
+  "$out/$name" "$@"
+}
 
-compile demo
-$out/demo $out/demo.ppm > $out/demo.txt
-grep -q '^off a corner  *changed 60 x 76 at (0, 324)$' $out/demo.txt
-grep -q '^far away  *changed 0 x 0 at (0, 0)$' $out/demo.txt
+build_library test
+run tests
+run demo "$out/demo.ppm" > "$out/demo.txt"
+grep -q '^off a corner  *changed 60 x 76 at (0, 324)$' "$out/demo.txt"
+grep -q '^far away  *changed 0 x 0 at (0, 0)$' "$out/demo.txt"
+run bench
 
-compile bench
-$out/bench 1920 1080
+# A processor with AVX-512 would otherwise never run the code that most others do.
+build_library test-narrow --no-avx512
+run tests

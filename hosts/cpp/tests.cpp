@@ -1,12 +1,14 @@
-// Tests the built library through its C++ header. The arithmetic has its own tests, in Stet.
+// Tests the built library through its C++ header.
 #include <sys/mman.h>
 #include <unistd.h>
 
 #include <algorithm>
+#include <cmath>
 #include <cstdio>
 #include <cstdlib>
 #include <limits>
 #include <random>
+#include <string>
 #include <vector>
 
 #include "layer_blend.hpp"
@@ -96,6 +98,80 @@ void a_mask_lies_where_it_is_put() {
   options.mask = Mask{levels.data(), levels.size(), 2, 2, 3, {1, 0}};
   CHECK(blend(view(canvas, 3, 2), view(layer, 3, 2), options).changed == (Rect{2, 0, 1, 1}));
   CHECK(canvas[8] == 255 && canvas[11] == 80);
+}
+
+// The W3C's blend functions, on straight colors from 0 to 1.
+double mix(Mode mode, double top, double bottom) {
+  switch (mode) {
+    case Mode::normal: return top;
+    case Mode::multiply: return top * bottom;
+    case Mode::screen: return top + bottom - top * bottom;
+    case Mode::overlay: return mix(Mode::hard_light, bottom, top);
+    case Mode::hard_light: return top <= 0.5 ? 2 * top * bottom : mix(Mode::screen, 2 * top - 1, bottom);
+    case Mode::darken: return std::min(top, bottom);
+    case Mode::lighten: return std::max(top, bottom);
+    case Mode::difference: return std::abs(top - bottom);
+    case Mode::exclusion: return top + bottom - 2 * top * bottom;
+    case Mode::add: return std::min(top + bottom, 1.0);
+    case Mode::subtract: return std::max(bottom - top, 0.0);
+  }
+  std::abort();
+}
+
+std::size_t position(const Image &image, char channel) {
+  static const std::string names[] = {"rgba", "bgra", "argb", "abgr"};
+  return names[int(image.order)].find(channel);
+}
+
+// Returns a channel's straight value, from 0 to 1.
+double channel_of(const Image &image, const std::uint8_t *pixel, char channel) {
+  const double stored = pixel[position(image, channel)] / 255.0;
+  if (channel == 'a') return image.alpha == Alpha::opaque ? 1 : stored;
+  if (image.alpha != Alpha::premultiplied || stored == 0) return stored;
+  return stored / std::max(stored, channel_of(image, pixel, 'a'));
+}
+
+// Stet's tests run vector code a lane at a time, so this tries the real instructions, on every pair
+// of alphas in every mode and convention.
+void colors_follow_the_formula(Mode mode, Alpha from_alpha, Alpha to_alpha, bool is_masked) {
+  Bytes layer(4 << 16), canvas(4 << 16), levels(1 << 16, 255);
+  const Image from = {layer.data(), layer.size(), 256, 256, 1024, Order(below(4)), from_alpha};
+  const Image to = {canvas.data(), canvas.size(), 256, 256, 1024, Order(below(4)), to_alpha};
+  fill_with_noise(layer.data(), layer.size());
+  fill_with_noise(canvas.data(), canvas.size());
+  for (int i = 0; i < 1 << 16; i++) {
+    layer[4 * i + position(from, 'a')] = i % 256;
+    canvas[4 * i + position(to, 'a')] = i / 256;
+  }
+
+  Options options;
+  options.mode = mode;
+  if (is_masked) {
+    fill_with_noise(levels.data(), levels.size());
+    options.mask = Mask{levels.data(), levels.size(), 256, 256, 256};
+    options.opacity = 128 + below(128);
+  }
+
+  const Bytes before = canvas;
+  CHECK(blend(to, from, options));
+  for (int i = 0; i < 1 << 16; i++) {
+    const std::uint8_t *top = &layer[4 * i], *bottom = &before[4 * i], *after = &canvas[4 * i];
+    const double a = channel_of(from, top, 'a') * std::round(levels[i] * options.opacity / 255.0) / 255;
+    const double b = channel_of(to, bottom, 'a'), alpha = a + b * (1 - a);
+    if (a == 0 || 255 * alpha < 0.5) {
+      CHECK(std::equal(after, after + 4, bottom));
+      continue;
+    }
+
+    const std::size_t at = position(to, 'a');
+    CHECK(after[at] == (to_alpha == Alpha::opaque ? bottom[at] : std::lround(255 * alpha)));
+    for (char channel : {'r', 'g', 'b'}) {
+      const double s = channel_of(from, top, channel), d = channel_of(to, bottom, channel);
+      const double color = a * (1 - b) * s + a * b * mix(mode, s, d) + (1 - a) * b * d;
+      const double exact = 255 * (to_alpha == Alpha::premultiplied ? color : color / alpha);
+      CHECK(std::abs(after[position(to, channel)] - exact) < 0.51);
+    }
+  }
 }
 
 void refusals_change_nothing() {
@@ -222,6 +298,9 @@ void no_numbers_crash_it() {
 int main() {
   every_option_reaches_the_library();
   a_mask_lies_where_it_is_put();
+  for (int mode = 0; mode < 11; mode++) {
+    for (int i = 0; i < 18; i++) colors_follow_the_formula(Mode(mode), Alpha(i % 3), Alpha(i / 3 % 3), i >= 9);
+  }
   refusals_change_nothing();
   overlap_gives_what_a_copy_would();
   overlap_is_refused_only_for_a_mask_or_a_bad_picture();
