@@ -13,7 +13,7 @@ pub type Levels = [Level; lanes]
 type Colors = [Words; 3]
 
 pub inline fn Recipe.blend_block(self, top: Words, bottom: Words, coverage: Levels) -> Words {
-  tested claim every k in 0..lanes { result[k] == @blend(top[k], bottom[k], coverage[k]) }
+  claim every k in 0..lanes { result[k] == @blend(top[k], bottom[k], coverage[k]) }
 
   is_normal = @mode is :normal
   if is_normal and all_lanes(k => min(@source.alpha_of(top[k]), coverage[k]) == 255) {
@@ -36,6 +36,9 @@ pub inline fn Recipe.blend_block(self, top: Words, bottom: Words, coverage: Leve
 
   var out = [u32(0); lanes]
   for k in 0..lanes {
+    invariant every j in 0..k { out[j] == @blend(top[j], bottom[j], coverage[j]) }
+
+    prove @has_colors(colors, top, bottom, coverage, k)
     alpha = (@weight(top[k], bottom[k], coverage[k]) + 32_512) / 65_025
     pixel = @destination.pack(colors[0][k], colors[1][k], colors[2][k], alpha, bottom[k])
     is_seen = min(min(@source.alpha_of(top[k]), coverage[k]), alpha) > 0
@@ -45,19 +48,53 @@ pub inline fn Recipe.blend_block(self, top: Words, bottom: Words, coverage: Leve
   out
 }
 
+spec fn Recipe.is_flat(self, bottom: u32) -> Bool {
+  @destination.alpha is :premultiplied or @destination.alpha_of(bottom) == 255
+}
+
+// Lane `k` of `colors` has what `Recipe.color` gives, wherever that's used.
+spec fn Recipe.has_colors(
+  self,
+  colors: Colors,
+  top: Words,
+  bottom: Words,
+  coverage: Levels,
+  k: masks.Lane16,
+) -> Bool {
+  (from, to) = (@source.order, @destination.order)
+  if @weight(top[k], bottom[k], coverage[k]) == 0 { return true }
+  colors[0][k] == @color(top[k], bottom[k], coverage[k], from.red, to.red)
+    and colors[1][k] == @color(top[k], bottom[k], coverage[k], from.green, to.green)
+    and colors[2][k] == @color(top[k], bottom[k], coverage[k], from.blue, to.blue)
+}
+
 // Returns whether any pixel of `top` shows at all.
 pub inline fn Recipe.shows(self, top: Words, coverage: Levels) -> Bool {
+  claim result or every k in 0..lanes { @source.alpha_of(top[k]) == 0 or coverage[k] == 0 }
+
   not all_lanes(k => min(@source.alpha_of(top[k]), coverage[k]) == 0)
 }
 
 inline fn all_lanes(holds: fn(masks.Lane16) -> Bool) -> Bool {
+  claim if result {
+    every k in 0..lanes { holds(k) }
+  }
+
   masks.bitmask_x16(k => not holds(k)) == 0
 }
 
 // Normal mode, where `top` hides `bottom`, so that only the order of the channels may change.
 inline fn Recipe.copied(self, top: Words, bottom: Words) -> Words {
+  proved require @mode is :normal, every k in 0..lanes { @source.alpha_of(top[k]) == 255 }
+  claim every k in 0..lanes { result[k] == @blend(top[k], bottom[k], 255) }
+
   var out = [u32(0); lanes]
   for k in 0..lanes {
+    invariant every j in 0..k { out[j] == @blend(top[j], bottom[j], 255) }
+
+    proof hides(self, top[k], bottom[k], @source.order.red, @destination.order.red)
+    proof hides(self, top[k], bottom[k], @source.order.green, @destination.order.green)
+    proof hides(self, top[k], bottom[k], @source.order.blue, @destination.order.blue)
     red = level_at(top[k], @source.order.red)
     green = level_at(top[k], @source.order.green)
     blue = level_at(top[k], @source.order.blue)
@@ -69,13 +106,19 @@ inline fn Recipe.copied(self, top: Words, bottom: Words) -> Words {
 
 // Normal mode at full coverage, onto pixels that are premultiplied or opaque.
 inline fn Recipe.fully_laid_over(self, top: Words, bottom: Words) -> Words {
+  proved require @mode is :normal, every k in 0..lanes { @is_flat(bottom[k]) }
+  claim every k in 0..lanes { result[k] == @blend(top[k], bottom[k], 255) }
+
   (from, to) = (@source.order, @destination.order)
   var out = [u32(0); lanes]
   for k in 0..lanes {
+    invariant every j in 0..k { out[j] == @blend(top[j], bottom[j], 255) }
+
     (upper, lower) = (@source.alpha_of(top[k]), @destination.alpha_of(bottom[k]))
     red = @fully_over(top[k], bottom[k], from.red, to.red)
     green = @fully_over(top[k], bottom[k], from.green, to.green)
     blue = @fully_over(top[k], bottom[k], from.blue, to.blue)
+    proof full_alpha(upper, lower)
     pixel = @destination.pack(red, green, blue, upper + over_255(lower * (255 - upper)), bottom[k])
     out[k] = if upper > 0 { pixel } else { bottom[k] }
   }
@@ -84,19 +127,32 @@ inline fn Recipe.fully_laid_over(self, top: Words, bottom: Words) -> Words {
 }
 
 inline fn Recipe.fully_over(self, top: u32, bottom: u32, from: Shift, to: Shift) -> u32 {
+  proved require @mode is :normal, @is_flat(bottom)
+  claim result == @color(top, bottom, 255, from, to)
+
+  proof flat_normal(self, top, bottom, 255, from, to)
   ink = @source.ink_of(top, from)
   under = min(level_at(bottom, to), @destination.alpha_of(bottom))
   over_255(ink.amount + under * (255 - ink.alpha))
 }
 
 // Divides a number of up to 255² by 255, to the nearest whole number.
-inline fn over_255(n: u32) -> u32 { (n +% 128 +% ((n +% 128) >> 8)) >> 8 }
+inline fn over_255(n: u32) -> u32 {
+  claim if n <= 65_025 { result == (n + 127) / 255 }
+
+  (n +% 128 +% ((n +% 128) >> 8)) >> 8
+}
 
 // Normal mode, onto pixels that are premultiplied or opaque.
 inline fn Recipe.laid_over(self, top: Words, bottom: Words, coverage: Levels) -> Colors {
+  proved require @mode is :normal, every k in 0..lanes { @is_flat(bottom[k]) }
+  claim every k in 0..lanes { @has_colors(result, top, bottom, coverage, k) }
+
   (from, to) = (@source.order, @destination.order)
   var colors = [[u32(0); lanes]; 3]
   for k in 0..lanes {
+    invariant every j in 0..k { @has_colors(colors, top, bottom, coverage, j) }
+
     colors[0][k] = @over(top[k], bottom[k], coverage[k], from.red, to.red)
     colors[1][k] = @over(top[k], bottom[k], coverage[k], from.green, to.green)
     colors[2][k] = @over(top[k], bottom[k], coverage[k], from.blue, to.blue)
@@ -106,6 +162,10 @@ inline fn Recipe.laid_over(self, top: Words, bottom: Words, coverage: Levels) ->
 }
 
 inline fn Recipe.over(self, top: u32, bottom: u32, coverage: Level, from: Shift, to: Shift) -> u32 {
+  proved require @mode is :normal, @is_flat(bottom)
+  claim result == @color(top, bottom, coverage, from, to)
+
+  proof flat_normal(self, top, bottom, coverage, from, to)
   ink = @source.ink_of(top, from)
   under = min(level_at(bottom, to), @destination.alpha_of(bottom))
   (ink.amount * coverage + under * (65_025 - ink.alpha * coverage) + 32_512) / 65_025
@@ -119,8 +179,16 @@ inline fn Recipe.mixed_colors(
   coverage: Levels,
   is_flat: Bool,
 ) -> Colors {
+  proved require if is_flat {
+    every k in 0..lanes { @is_flat(bottom[k]) }
+  } else {
+    @destination.alpha is not :premultiplied
+  }
+
+  claim every k in 0..lanes { @has_colors(result, top, bottom, coverage, k) }
+
   // Each arm gets a copy of the loop, in which the mode is a constant.
-  var colors = match @mode {
+  amounts = match @mode {
     :normal => @amounts(:normal, top, bottom, coverage)
     :multiply => @amounts(:multiply, top, bottom, coverage)
     :screen => @amounts(:screen, top, bottom, coverage)
@@ -134,15 +202,23 @@ inline fn Recipe.mixed_colors(
     :subtract => @amounts(:subtract, top, bottom, coverage)
   }
 
+  var colors = [[u32(0); lanes]; 3]
   if is_flat {
-    for c in 0..3 {
-      for k in 0..lanes { colors[c][k] = (colors[c][k] +% 8_290_687) / 16_581_375 }
+    for k in 0..lanes {
+      invariant every j in 0..k { @has_colors(colors, top, bottom, coverage, j) }
+
+      colors[0][k] = (amounts[0][k] +% 8_290_687) / 16_581_375
+      colors[1][k] = (amounts[1][k] +% 8_290_687) / 16_581_375
+      colors[2][k] = (amounts[2][k] +% 8_290_687) / 16_581_375
     }
   } else {
-    for c in 0..3 {
-      for k in 0..lanes {
-        colors[c][k] = long_division(colors[c][k], @weight(top[k], bottom[k], coverage[k]))
-      }
+    for k in 0..lanes {
+      invariant every j in 0..k { @has_colors(colors, top, bottom, coverage, j) }
+
+      weight = @weight(top[k], bottom[k], coverage[k])
+      colors[0][k] = long_division(amounts[0][k], weight)
+      colors[1][k] = long_division(amounts[1][k], weight)
+      colors[2][k] = long_division(amounts[2][k], weight)
     }
   }
 
@@ -150,6 +226,14 @@ inline fn Recipe.mixed_colors(
 }
 
 inline fn Recipe.amounts(self, mode: Mode, top: Words, bottom: Words, coverage: Levels) -> Colors {
+  spec a = @source.order
+  spec b = @destination.order
+  claim every k in 0..lanes {
+    result[0][k] == @amount(mode, top[k], bottom[k], coverage[k], a.red, b.red)
+      and result[1][k] == @amount(mode, top[k], bottom[k], coverage[k], a.green, b.green)
+      and result[2][k] == @amount(mode, top[k], bottom[k], coverage[k], a.blue, b.blue)
+  }
+
   (from, to) = (@source.order, @destination.order)
   var out = [[u32(0); lanes]; 3]
   for k in 0..lanes {
@@ -164,10 +248,19 @@ inline fn Recipe.amounts(self, mode: Mode, top: Words, bottom: Words, coverage: 
 // Divides to the nearest whole number, which has to be under 256. Vectors have no instruction for
 // it.
 inline fn long_division(amount: u32, divisor: u32) -> u32 {
+  claim if 0 < divisor <= 16_581_375 and amount <= 255 * divisor {
+    result == (amount + divisor / 2) / divisor
+  }
+
   var rest = amount +% divisor / 2, quotient: u32 = 0
   for bit in reverse 0..8 {
+    invariant quotient + (1 << bit) <= 256
+    invariant if 0 < divisor <= 16_581_375 and amount <= 255 * divisor {
+      rest < divisor * (1 << bit) and rest + quotient * divisor == amount + divisor / 2
+    }
+
     step = divisor <<% bit
-    quotient |= if rest >= step { u32(1) << bit } else { 0 }
+    quotient += if rest >= step { u32(1) << bit } else { 0 }
     rest = min(rest, rest -% step)
   }
 

@@ -1,7 +1,7 @@
 // How a pixel is stored, and what blending does to one.
 import masks
 
-part block
+part block, proofs/shortcuts
 
 // A channel's value, an alpha or a coverage, where 255 stands for 1.
 pub type Level = u32 where it <= 255
@@ -86,12 +86,17 @@ inline fn mixed(mode: Mode, top: Ink, bottom: Ink) -> u32 {
 
 // Returns the alpha that blending gives, out of 255³.
 inline fn blended_alpha(top: Level, bottom: Level, coverage: Level) -> u32 {
+  claim result <= 16_581_375
+
   65_025 * bottom + top * coverage * (255 - bottom)
 }
 
 // Returns the color that blending gives, times its alpha, out of 255⁴, which just fits in 32 bits.
 inline fn blended_amount(mode: Mode, top: Ink, bottom: Ink, coverage: Level) -> u32 {
   claim result <= 255 * blended_alpha(top.alpha, bottom.alpha, coverage)
+  claim result
+    == (top.amount * (255 - bottom.alpha) + mixed(mode, top, bottom)) * coverage
+      + bottom.amount * (65_025 - top.alpha * coverage)
 
   // The operators can't wrap. They only keep a guard out of the vector code.
   covered = top.amount * (255 - bottom.alpha) + mixed(mode, top, bottom)
@@ -107,19 +112,27 @@ pub data Recipe { source: Format, destination: Format, mode: Mode }
 // Returns what the pixel `bottom` becomes when `top` is blended onto it. `coverage` scales the
 // alpha of `top`. Each channel is rounded at the end, so a faint layer keeps its colors.
 pub fn Recipe.blend(self, top: u32, bottom: u32, coverage: Level) -> u32 {
-  weight = @weight(top, bottom, coverage)
-  alpha = (weight + 32_512) / 65_025
+  // **Transparent.**
+  claim if @source.alpha_of(top) == 0 or coverage == 0 { result == bottom }
+
+  alpha = (@weight(top, bottom, coverage) + 32_512) / 65_025
   if @source.alpha_of(top) == 0 or coverage == 0 or alpha == 0 { return bottom }
 
   (from, to) = (@source.order, @destination.order)
-  divisor = if @destination.alpha is :premultiplied { 16_581_375 } else { weight }
-  red = rounded(@amount(@mode, top, bottom, coverage, from.red, to.red), divisor)
-  green = rounded(@amount(@mode, top, bottom, coverage, from.green, to.green), divisor)
-  blue = rounded(@amount(@mode, top, bottom, coverage, from.blue, to.blue), divisor)
+  red = @color(top, bottom, coverage, from.red, to.red)
+  green = @color(top, bottom, coverage, from.green, to.green)
+  blue = @color(top, bottom, coverage, from.blue, to.blue)
   @destination.pack(red, green, blue, alpha, bottom)
 }
 
-fn rounded(amount: u32, divisor: u32) -> u32 { (amount + divisor / 2) / divisor }
+// Returns one blended channel, as the destination stores it. With no alpha, there's no color.
+fn Recipe.color(self, top: u32, bottom: u32, coverage: Level, from: Shift, to: Shift) -> u32 {
+  weight = @weight(top, bottom, coverage)
+  if weight == 0 { return 0 }
+
+  divisor = if @destination.alpha is :premultiplied { 16_581_375 } else { weight }
+  (@amount(@mode, top, bottom, coverage, from, to) + divisor / 2) / divisor
+}
 
 inline fn Recipe.weight(self, top: u32, bottom: u32, coverage: Level) -> u32 {
   blended_alpha(@source.alpha_of(top), @destination.alpha_of(bottom), coverage)
@@ -134,6 +147,8 @@ inline fn Recipe.amount(
   from: Shift,
   to: Shift,
 ) -> u32 {
+  claim result <= 255 * @weight(top, bottom, coverage)
+
   blended_amount(mode, @source.ink_of(top, from), @destination.ink_of(bottom, to), coverage)
 }
 
