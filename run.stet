@@ -1,9 +1,41 @@
 // Blends a run, which is some pixels that are side by side in one row.
 import masks
-import ./pixel { Level, Levels, Recipe, coverage_of, lanes }
+import ./pixel { Level, Levels, Recipe, Words, coverage_of, lanes }
 
 // The pixels of a run from `start` up to, but not including, `end`.
 pub data Span { start: Size, end: Size }
+
+// The pixel whose bytes start at `at`.
+pub spec fn pixel_at(bytes: [u8], at: Int) -> u32 {
+  if 0 <= at <= bytes.size - 4 { bytes.load_le32(at) } else { 0 }
+}
+
+// The mask's level for pixel `x` of a run.
+pub spec fn level_of(mask: [u8]?, x: Int) -> u8 {
+  if mask is some(levels) and 0 <= x < levels.size { levels[x] } else { 255 }
+}
+
+// What the pixel `bottom` should become.
+pub spec fn blended(recipe: Recipe, top: u32, bottom: u32, level: u8, opacity: u8) -> u32 {
+  opaque
+
+  claim if level == 0 { result == bottom }
+
+  recipe.blend(top, bottom, coverage_of(level, opacity))
+}
+
+// `span` is the smallest that holds every one of the first `width` pixels that changed.
+pub spec fn is_change(span: Span?, now: [u8], was: [u8], width: Int) -> Bool {
+  Span { start, end } = span
+    else return every x in 0..width { pixel_at(now, 4 * x) == pixel_at(was, 4 * x) }
+
+  start < end <= width
+    and pixel_at(now, 4 * start) != pixel_at(was, 4 * start)
+    and pixel_at(now, 4 * (end - 1)) != pixel_at(was, 4 * (end - 1))
+    and every x in 0..width {
+      start <= x < end or pixel_at(now, 4 * x) == pixel_at(was, 4 * x)
+    }
+}
 
 // Returns the smallest span that holds every pixel that it changed, or none if it changed none.
 pub fn blend_run(
@@ -15,6 +47,17 @@ pub fn blend_run(
 ) -> Span? {
   require source.size == destination.size
   require if mask is some(levels) { 4 * levels.size == destination.size }
+  claim every x in 0..destination.size / 4 {
+    pixel_at(destination, 4 * x) == blended(
+      recipe,
+      pixel_at(source, 4 * x),
+      pixel_at(old destination, 4 * x),
+      level_of(mask, x),
+      opacity,
+    )
+  }
+
+  claim is_change(result, destination, old destination, destination.size / 4)
 
   changed = blend_blocks(edit destination, source, mask, recipe, opacity)
   width = destination.size / 4
@@ -27,8 +70,30 @@ pub fn blend_run(
   bottom[..4 * rest].copy_from(destination[4 * x..4 * width])
   top[..4 * rest].copy_from(source[4 * x..4 * width])
   if mask is some(all) { levels[..rest].copy_from(all[x..]) } else { levels[..rest].fill(255) }
-  last = blend_blocks(edit bottom, top, levels[..], recipe, opacity) else return changed
+  spec was = bottom
+  spec middle = destination
+  prove every k in 0..rest {
+    pixel_at(was, 4 * k) == pixel_at(old destination, 4 * (x + k))
+  }
+
+  prove every k in 0..rest { pixel_at(top, 4 * k) == pixel_at(source, 4 * (x + k)) }
+  prove every k in 0..lanes {
+    level_of(levels[..], k) == if k < rest { level_of(mask, x + k) } else { 0 }
+  }
+
+  tail = blend_blocks(edit bottom, top, levels[..], recipe, opacity)
+  prove every k in rest..lanes { pixel_at(bottom, 4 * k) == pixel_at(was, 4 * k) }
   destination[4 * x..4 * width].copy_from(bottom[..4 * rest])
+  prove every i in 0..x { pixel_at(destination, 4 * i) == pixel_at(middle, 4 * i) }
+  prove every i in x..width {
+    pixel_at(destination, 4 * i) == pixel_at(bottom, 4 * (i - x))
+  }
+
+  prove every i in x..width {
+    pixel_at(old destination, 4 * i) == pixel_at(was, 4 * (i - x))
+  }
+
+  last = tail else return changed
   Span { start: changed?.start else (x + last.start), end: x + last.end }
 }
 
@@ -45,29 +110,130 @@ simd fn blend_blocks(
 ) -> Span? {
   require source.size == destination.size
   require if mask is some(levels) { 4 * levels.size == destination.size }
+  spec width = destination.size / (4 * lanes) * lanes
+  claim every x in 0..width {
+    pixel_at(destination, 4 * x) == blended(
+      recipe,
+      pixel_at(source, 4 * x),
+      pixel_at(old destination, 4 * x),
+      level_of(mask, x),
+      opacity,
+    )
+  }
+
+  claim is_change(result, destination, old destination, width)
+  claim every i in 4 * width..destination.size { destination[i] == (old destination)[i] }
 
   var start: Size = 0, end: Size = 0
   for block in 0..destination.size / (4 * lanes) {
-    x = block * lanes
-    var top = [u32(0); lanes], bottom = [u32(0); lanes]
-    var coverage: Levels = [Level(opacity); lanes]
-    source.prefetch(4 * x + lookahead)
-    for k in 0..lanes { top[k] = source.load_le32(4 * (x + k)) }
-    if mask is some(levels) {
-      for k in 0..lanes { coverage[k] = coverage_of(levels[x + k], opacity) }
+    invariant every x in 0..block * lanes {
+      pixel_at(destination, 4 * x) == blended(
+        recipe,
+        pixel_at(source, 4 * x),
+        pixel_at(old destination, 4 * x),
+        level_of(mask, x),
+        opacity,
+      )
     }
 
-    if not recipe.shows(top, coverage) { continue }
+    invariant is_change(
+      if end == 0 { none } else { Span { start, end } },
+      destination,
+      old destination,
+      block * lanes,
+    )
+    invariant every i in 4 * block * lanes..destination.size {
+      destination[i] == (old destination)[i]
+    }
 
-    destination.prefetch(4 * x + lookahead)
-    for k in 0..lanes { bottom[k] = destination.load_le32(4 * (x + k)) }
-    after = recipe.blend_block(top, bottom, coverage)
-    changed = masks.bitmask_x16(k => after[k] != bottom[k])
+    x = block * lanes
+    spec was = destination
+    prove every i in x..x + lanes { pixel_at(was, 4 * i) == pixel_at(old destination, 4 * i) }
+    changed = blend_block_at(edit destination, source, mask, recipe, opacity, x)
+    prove every i in 0..x { pixel_at(destination, 4 * i) == pixel_at(was, 4 * i) }
     if changed == 0 { continue }
-    for k in 0..lanes { destination.store_le32(4 * (x + k), after[k]) }
+    proof ends_of(changed)
     if end == 0 { start = x + changed.trailing_zeros() }
     end = x + changed.bit_width()
   }
 
   if end == 0 { none } else { Span { start, end } }
+}
+
+// Blends the block that starts at pixel `x`, and returns a bit for each of its pixels that changed.
+inline fn blend_block_at(
+  edit destination: [u8],
+  source: [u8],
+  mask: [u8]?,
+  recipe: Recipe,
+  opacity: u8,
+  x: Size,
+) -> u16 {
+  require source.size == destination.size, 4 * (x + lanes) <= destination.size
+  require if mask is some(levels) { x + lanes <= levels.size }
+  claim every i in x..x + lanes {
+    pixel_at(destination, 4 * i) == blended(
+      recipe,
+      pixel_at(source, 4 * i),
+      pixel_at(old destination, 4 * i),
+      level_of(mask, i),
+      opacity,
+    )
+  }
+
+  claim every i in x..x + lanes {
+    has_bit(result, i - x) == (pixel_at(destination, 4 * i) != pixel_at(old destination, 4 * i))
+  }
+
+  claim every i in 0..destination.size {
+    4 * x <= i < 4 * (x + lanes) or destination[i] == (old destination)[i]
+  }
+
+  source.prefetch(4 * x + lookahead)
+  top = load(source, x)
+  var coverage: Levels = [Level(opacity); lanes]
+  if mask is some(levels) {
+    for k in 0..lanes { coverage[k] = coverage_of(levels[x + k], opacity) }
+  }
+
+  prove every k in 0..lanes { coverage[k] == coverage_of(level_of(mask, x + k), opacity) }
+  if not recipe.shows(top, coverage) { return 0 }
+
+  destination.prefetch(4 * x + lookahead)
+  bottom = load(destination, x)
+  after = recipe.blend_block(top, bottom, coverage)
+  changed = masks.bitmask_x16(k => after[k] != bottom[k])
+  if changed != 0 { store(edit destination, x, after) }
+  changed
+}
+
+inline fn load(run: [u8], x: Size) -> Words {
+  require 4 * (x + lanes) <= run.size
+  claim every i in x..x + lanes { result[i - x] == pixel_at(run, 4 * i) }
+
+  var words = [u32(0); lanes]
+  for k in 0..lanes { words[k] = run.load_le32(4 * (x + k)) }
+  words
+}
+
+inline fn store(edit run: [u8], x: Size, words: Words) {
+  require 4 * (x + lanes) <= run.size
+  claim every i in x..x + lanes { pixel_at(run, 4 * i) == words[i - x] }
+  claim every i in 0..run.size { 4 * x <= i < 4 * (x + lanes) or run[i] == (old run)[i] }
+
+  for k in 0..lanes {
+    invariant every i in x..x + k { pixel_at(run, 4 * i) == words[i - x] }
+    invariant every i in 0..run.size { 4 * x <= i < 4 * (x + k) or run[i] == (old run)[i] }
+
+    run.store_le32(4 * (x + k), words[k])
+  }
+}
+
+proof fn ends_of(bits: u16) {
+  require bits != 0
+  claim bits.trailing_zeros() < bits.bit_width() <= 16
+  claim has_bit(bits, bits.trailing_zeros()) and has_bit(bits, bits.bit_width() - 1)
+  claim every k in 0..16 {
+    bits.trailing_zeros() <= k < bits.bit_width() or not has_bit(bits, k)
+  }
 }
