@@ -1,6 +1,7 @@
 // Blends one rectangle of pixels onto another, in place.
 import ./geometry { Rect }
-import ./plan { Mask, Plan, Refusal, Request }
+import ./overlap { blend_run_within }
+import ./plan { Mask, Refusal, Request }
 import ./run { Span, blend_run }
 
 const nothing = Rect { x: 0, y: 0, width: 0, height: 0 }
@@ -29,7 +30,7 @@ export fn blend(edit destination: [u8], source: [u8], request: Request, mask: Ma
     span = blend_run(
       edit destination[to..to + row_size],
       source[from..from + row_size],
-      plan.levels(mask, row, 0, plan.width),
+      plan.levels(mask, row),
       request.recipe,
       request.opacity,
     )
@@ -59,48 +60,21 @@ export fn blend_within(
   // the other's source, since both pictures have their rows in the same order.
   var changed = nothing
   for row in 0..plan.height {
-    if plan.destination.at(row) <= plan.source.at(row) {
-      changed = blend_row_within(edit memory, plan, row, request, mask, changed)
-    }
+    (to, from) = (plan.destination.at(row), plan.source.at(row))
+    if to > from { continue }
+    levels = plan.levels(mask, row)
+    span =
+      blend_run_within(edit memory, to, from, plan.width, levels, request.recipe, request.opacity)
+    changed = grown(changed, span, plan.x, plan.y + row)
   }
 
   for row in reverse 0..plan.height {
-    if plan.destination.at(row) > plan.source.at(row) {
-      changed = blend_row_within(edit memory, plan, row, request, mask, changed)
-    }
-  }
-
-  changed
-}
-
-const piece_width = 256
-
-// A row may overlap its own source too, so it goes a piece at a time, through a copy on the stack.
-// Returns `changed`, grown to hold the pixels that this row changed.
-fn blend_row_within(
-  edit memory: [u8],
-  plan: Plan,
-  row: Size,
-  request: Request,
-  mask: Mask?,
-  take changed: Rect,
-) -> Rect {
-  (to, from) = (plan.destination.at(row), plan.source.at(row))
-  var piece = [u8(0); 4 * piece_width], done: Size = 0
-  while done < plan.width {
-    width = min(piece_width, plan.width - done)
-    x = if to <= from { done } else { plan.width - done - width }
-    piece[..4 * width].copy_from(memory[from + 4 * x..from + 4 * (x + width)])
-    span = blend_run(
-      edit memory[to + 4 * x..to + 4 * (x + width)],
-      piece[..4 * width],
-      plan.levels(mask, row, x, width),
-      request.recipe,
-      request.opacity,
-    )
-
-    changed = grown(changed, span, plan.x + x, plan.y + row)
-    done += width
+    (to, from) = (plan.destination.at(row), plan.source.at(row))
+    if to <= from { continue }
+    levels = plan.levels(mask, row)
+    span =
+      blend_run_within(edit memory, to, from, plan.width, levels, request.recipe, request.opacity)
+    changed = grown(changed, span, plan.x, plan.y + row)
   }
 
   changed

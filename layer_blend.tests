@@ -1,6 +1,7 @@
 import random
 import ./geometry { Layout, Point }
 import ./model
+import ./overlap { piece_width }
 import ./pixel { Format, Recipe }
 import ./scenes { any_bytes, any_layout, any_point, any_request, size_of }
 

@@ -39,10 +39,10 @@ pub data Plan {
   mask: Rows = Rows { start: 0, stride: 0 },  // This is unused if there's no mask.
 }
 
-// Returns the mask's levels for part of a row of the plan, or none if there's no mask.
-pub inline fn Plan.levels(self, mask: Mask?, row: Size, x: Size, width: Size) -> [u8]? {
-  at = @mask.at(row) + x
-  (try mask).bytes[at..at + width]
+// Returns the mask's levels for one row of the plan, or none if there's no mask.
+pub inline fn Plan.levels(self, mask: Mask?, row: Size) -> [u8]? {
+  at = @mask.at(row)
+  (try mask).bytes[at..at + @width]
 }
 
 inline fn rows_from(layout: Layout, pixel_size: u8, x: Int, y: Int) -> Rows {

@@ -24,6 +24,21 @@ pub spec fn blended(recipe: Recipe, top: u32, bottom: u32, level: u8, opacity: u
   recipe.blend(top, bottom, coverage_of(level, opacity))
 }
 
+// Every pixel of the run `was` has become what it should.
+pub spec fn is_blended(
+  now: [u8],
+  was: [u8],
+  source: [u8],
+  mask: [u8]?,
+  recipe: Recipe,
+  opacity: u8,
+) -> Bool {
+  every x in 0..now.size / 4 {
+    pixel_at(now, 4 * x)
+      == blended(recipe, pixel_at(source, 4 * x), pixel_at(was, 4 * x), level_of(mask, x), opacity)
+  }
+}
+
 // `span` is the smallest that holds every one of the first `width` pixels that changed.
 pub spec fn is_change(span: Span?, now: [u8], was: [u8], width: Int) -> Bool {
   Span { start, end } = span
@@ -47,16 +62,7 @@ pub fn blend_run(
 ) -> Span? {
   require source.size == destination.size
   require if mask is some(levels) { 4 * levels.size == destination.size }
-  claim every x in 0..destination.size / 4 {
-    pixel_at(destination, 4 * x) == blended(
-      recipe,
-      pixel_at(source, 4 * x),
-      pixel_at(old destination, 4 * x),
-      level_of(mask, x),
-      opacity,
-    )
-  }
-
+  claim is_blended(destination, old destination, source, mask, recipe, opacity)
   claim is_change(result, destination, old destination, destination.size / 4)
 
   changed = blend_blocks(edit destination, source, mask, recipe, opacity)
