@@ -1,13 +1,21 @@
 // Blends one rectangle of pixels onto another, in place.
-import ./geometry { Rect }
+import ./geometry { Layout, Rect }
 import ./overlap { blend_run_within }
-import ./plan { Mask, Refusal, Request }
-import ./run { Span, blend_run }
+import ./plan { Mask, Plan, Refusal, Request }
+import ./rules { Paste, address, has_pixel, holds, is_sound, is_valid, reaches, row_start }
+import ./run { Span, blend_run, blended, is_blended, is_change, level_of, pixel_at }
+
+part proofs/rows
+
+must not panic
 
 const nothing = Rect { x: 0, y: 0, width: 0, height: 0 }
 
 // Returns the smallest rectangle that holds `rect` and a span of row `y`, counted from column `x`.
 fn grown(rect: Rect, span: Span?, x: Size, y: Size) -> Rect {
+  proved require 0 <= rect.x <= rect.x + rect.width <= 1 << 56,
+    0 <= rect.y <= rect.y + rect.height <= 1 << 56
+
   Span { start, end } = span else return rect
   if rect.width == 0 {
     return Rect { x: x + start, y, width: end - start, height: 1 }
@@ -22,22 +30,51 @@ fn grown(rect: Rect, span: Span?, x: Size, y: Size) -> Rect {
 // destination that changed, which is all zeros if none did.
 export fn blend(edit destination: [u8], source: [u8], request: Request, mask: Mask?) -> Rect
     fails Refusal {
-  plan = request.plan(destination.size, source.size, mask) else return nothing
-  row_size = 4 * plan.width
+  spec paste = Paste { before: old destination, source: source, request, mask }
+  claim never allocates
+  claim terminates
+  claim succeeds == is_valid(request, mask, destination.size, source.size)
+
+  // A refused call changes nothing.
+  claim if fails { destination == old destination }
+
+  // Each pixel is blended from the source pixel that lands on it, if one does.
+  claim if succeeds { paste.is_drawn(destination) }
+
+  // No other byte changes, and so no padding does.
+  claim if succeeds { paste.is_contained(destination) }
+  claim if succeeds { paste.ignores_transparent(destination) }
+  claim if succeeds { paste.is_smallest(result, destination) }
+
+  plan = request.plan(destination.size, source.size, mask) else {
+    proof nothing_to_do(paste)
+    return nothing
+  }
+
+  size = 4 * plan.width
   var changed = nothing
+  spec var done = range_list(0, plan.height).map(_ => false)
+  proof begins(paste, plan, done, destination.size, source.size)
   for row in 0..plan.height {
+    invariant is_under_way(paste, plan, done, destination, changed)
+    invariant done.size == plan.height and every r in 0..plan.height { done[r] == (r < row) }
+
+    spec was = destination
     (to, from) = (plan.destination.at(row), plan.source.at(row))
+    levels = plan.levels(mask, row)
     span = blend_run(
-      edit destination[to..to + row_size],
-      source[from..from + row_size],
-      plan.levels(mask, row),
+      edit destination[to..to + size],
+      source[from..from + size],
+      levels,
       request.recipe,
       request.opacity,
     )
-
+    proof advances(paste, plan, done, row, was, destination, levels, span, changed)
     changed = grown(changed, span, plan.x, plan.y + row)
+    spec done = done.with_item_at(row, true)
   }
 
+  proof finishes(paste, plan, done, destination, changed)
   changed
 }
 
@@ -51,31 +88,67 @@ export fn blend_within(
   request: Request,
   mask: Mask?,
 ) -> Rect fails Refusal {
+  // These are `blend`'s claims, with the memory as it was before the call for the source.
+  spec paste = Paste { before: old memory, source: old memory, request, mask }
+  claim never allocates
+  claim terminates
+  claim succeeds
+    == (0 <= destination_end <= memory.size
+      and 0 <= source_end <= memory.size
+      and is_valid(request, mask, destination_end, source_end))
+  claim if fails { memory == old memory }
+  claim if succeeds { paste.is_drawn(memory) }
+  claim if succeeds { paste.is_contained(memory) }
+  claim if succeeds { paste.ignores_transparent(memory) }
+  claim if succeeds { paste.is_smallest(result, memory) }
+
   if not 0 <= destination_end <= memory.size { fail :bad_destination }
   if not 0 <= source_end <= memory.size { fail :bad_source }
-  plan = request.plan(destination_end, source_end, mask) else return nothing
+  plan = request.plan(destination_end, source_end, mask) else {
+    proof nothing_to_do(paste)
+    return nothing
+  }
 
   // As in memmove, the rows that move toward the start of memory go first to last, and the rest go
   // last to first. If the strides differ there may be some of each. Neither kind can then land on
   // the other's source, since both pictures have their rows in the same order.
   var changed = nothing
+  spec var done = range_list(0, plan.height).map(_ => false)
+  proof begins(paste, plan, done, destination_end, source_end)
   for row in 0..plan.height {
+    invariant is_under_way(paste, plan, done, memory, changed)
+    invariant done.size == plan.height
+      and every r in 0..plan.height { done[r] == (r < row and moves_back(plan, r)) }
+
     (to, from) = (plan.destination.at(row), plan.source.at(row))
     if to > from { continue }
+    spec was = memory
+    proof source_is_intact(paste, plan, done, row, was, changed)
     levels = plan.levels(mask, row)
     span =
       blend_run_within(edit memory, to, from, plan.width, levels, request.recipe, request.opacity)
+    proof advances(paste, plan, done, row, was, memory, levels, span, changed)
     changed = grown(changed, span, plan.x, plan.y + row)
+    spec done = done.with_item_at(row, true)
   }
 
   for row in reverse 0..plan.height {
+    invariant is_under_way(paste, plan, done, memory, changed)
+    invariant done.size == plan.height
+      and every r in 0..plan.height { done[r] == (r >= row or moves_back(plan, r)) }
+
     (to, from) = (plan.destination.at(row), plan.source.at(row))
     if to <= from { continue }
+    spec was = memory
+    proof source_is_intact(paste, plan, done, row, was, changed)
     levels = plan.levels(mask, row)
     span =
       blend_run_within(edit memory, to, from, plan.width, levels, request.recipe, request.opacity)
+    proof advances(paste, plan, done, row, was, memory, levels, span, changed)
     changed = grown(changed, span, plan.x, plan.y + row)
+    spec done = done.with_item_at(row, true)
   }
 
+  proof finishes(paste, plan, done, memory, changed)
   changed
 }

@@ -81,6 +81,8 @@ pub fn blend_run_within(
 
 // Returns the smallest span that holds `all`, and `part` counted from pixel `x`.
 fn joined(all: Span?, part: Span?, x: Size) -> Span? {
+  proved require if part is some(span) { span.start < span.end <= (1 << 56) - x }
+
   Span { start, end } = part else return all
   moved = Span { start: x + start, end: x + end }
   known = all else return moved

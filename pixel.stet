@@ -112,7 +112,6 @@ pub data Recipe { source: Format, destination: Format, mode: Mode }
 // Returns what the pixel `bottom` becomes when `top` is blended onto it. `coverage` scales the
 // alpha of `top`. Each channel is rounded at the end, so a faint layer keeps its colors.
 pub fn Recipe.blend(self, top: u32, bottom: u32, coverage: Level) -> u32 {
-  // **Transparent.**
   claim if @source.alpha_of(top) == 0 or coverage == 0 { result == bottom }
 
   alpha = (@weight(top, bottom, coverage) + 32_512) / 65_025

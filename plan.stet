@@ -1,6 +1,7 @@
 // Checks a caller's request and clips it, before any pixel is touched.
 import ./geometry { Layout, Point, Rect }
 import ./pixel { Recipe }
+import ./rules { address, is_sound, is_valid, reaches, row_start }
 
 // Asks for the source's pixels in `area` to be blended onto the destination, with the top left
 // corner of `area` at `to`. Any part of it may be off either picture. If there's a `clip`, only the
@@ -26,7 +27,38 @@ pub type Refusal = bad_destination | bad_source | bad_mask | negative_size
 // Where the clipped rectangle's rows are in one buffer.
 pub data Rows { start: Size, stride: Int }
 
-pub inline fn Rows.at(self, row: Size) -> Size { @start + row * @stride }
+pub spec fn Rows.position(self, row: Int) -> Int {
+  opaque
+  @start + row * @stride
+}
+
+pub inline fn Rows.at(self, row: Size) -> Size {
+  proved require 0 <= @position(row) <= 1 << 56
+  claim result == @position(row)
+
+  proof unfold @position(row)
+  @start + row * @stride
+}
+
+// These are the rows of the rectangle at (x, y) in a picture, and they're all within `size` bytes.
+pub spec fn Rows.lie_at(
+  self,
+  layout: Layout,
+  pixel_size: Int,
+  x: Int,
+  y: Int,
+  width: Int,
+  height: Int,
+  size: Int,
+) -> Bool {
+  (every row in 0..height {
+    @position(row) == address(layout, pixel_size, x, y + row)
+      and 0 <= @position(row) <= size - width * pixel_size
+  })
+    and every a in 0..height {
+      every b in a + 1..height { @position(a) + width * pixel_size <= @position(b) }
+    }
+}
 
 // The pixels that are left after clipping. (x, y) is their top left corner in the destination.
 pub data Plan {
@@ -39,19 +71,73 @@ pub data Plan {
   mask: Rows = Rows { start: 0, stride: 0 },  // This is unused if there's no mask.
 }
 
+// The plan has just the pixels that the request reaches, and finds each of them in each buffer.
+pub spec fn Plan.is_for(
+  self,
+  request: Request,
+  mask: Mask?,
+  destination_size: Int,
+  source_size: Int,
+) -> Bool {
+  Request { destination, source, area, to, .. } = request
+  if mask is some(m)
+      and not @mask.lie_at(m.layout, 1, @x - m.at.x, @y - m.at.y, @width, @height, m.bytes.size) {
+    return false
+  }
+
+  @width > 0
+    and @height > 0
+    and @x + @width <= destination.width <= 1 << 56
+    and @y + @height <= destination.height <= 1 << 56
+    and @destination.lie_at(destination, 4, @x, @y, @width, @height, destination_size)
+    and @source.lie_at(
+      source,
+      4,
+      @x - to.x + area.x,
+      @y - to.y + area.y,
+      @width,
+      @height,
+      source_size,
+    )
+    and every y in 0..destination.height {
+      every x in 0..destination.width {
+        reaches(request, mask, x, y) == (@x <= x < @x + @width and @y <= y < @y + @height)
+      }
+    }
+}
+
 // Returns the mask's levels for one row of the plan, or none if there's no mask.
 pub inline fn Plan.levels(self, mask: Mask?, row: Size) -> [u8]? {
+  proved require if mask is some(m) { 0 <= @mask.position(row) <= m.bytes.size - @width }
+
+  bytes = (try mask).bytes
   at = @mask.at(row)
-  (try mask).bytes[at..at + @width]
+  bytes[at..at + @width]
 }
 
 inline fn rows_from(layout: Layout, pixel_size: u8, x: Int, y: Int) -> Rows {
+  proved require is_sound(layout, pixel_size, 1 << 56), pixel_size > 0
+  proved require 0 <= x < layout.width, 0 <= y < layout.height
+  claim result.stride == layout.stride
+  claim result.start == layout.offset + y * layout.stride + x * pixel_size
+
   Rows { start: layout.offset + y * layout.stride + x * pixel_size, stride: layout.stride }
 }
 
 // Returns none if clipping leaves nothing to blend.
 pub fn Request.plan(self, destination_size: Size, source_size: Size, mask: Mask?) -> Plan?
     fails Refusal {
+  claim succeeds == is_valid(self, mask, destination_size, source_size)
+  claim if succeeds and result is some(plan) {
+    plan.is_for(self, mask, destination_size, source_size)
+  }
+
+  claim if succeeds and result is none {
+    every y in 0..@destination.height {
+      every x in 0..@destination.width { not reaches(self, mask, x, y) }
+    }
+  }
+
   if not @destination.fits(4, destination_size) { fail :bad_destination }
   if not @source.fits(4, source_size) { fail :bad_source }
   if mask is some(m) and not m.layout.fits(1, m.bytes.size) { fail :bad_mask }
@@ -80,5 +166,51 @@ pub fn Request.plan(self, destination_size: Size, source_size: Size, mask: Mask?
   }
 
   if mask is some(m) { plan.mask = rows_from(m.layout, 1, x - m.at.x, y - m.at.y) }
+  proof rows_lie(plan.destination, @destination, 4, x, y, plan.width, plan.height, destination_size)
+  proof rows_lie(
+    plan.source,
+    @source,
+    4,
+    x - @to.x + @area.x,
+    y - @to.y + @area.y,
+    plan.width,
+    plan.height,
+    source_size,
+  )
+  proof if mask is some(m) {
+    rows_lie(plan.mask, m.layout, 1, x - m.at.x, y - m.at.y, plan.width, plan.height, m.bytes.size)
+  }
+
   plan
+}
+
+proof fn rows_lie(
+  rows: Rows,
+  layout: Layout,
+  pixel_size: Int,
+  x: Int,
+  y: Int,
+  width: Int,
+  height: Int,
+  size: Int,
+) {
+  require pixel_size is 1 | 4, is_sound(layout, pixel_size, size)
+  require 0 <= x < x + width <= layout.width, 0 <= y < y + height <= layout.height
+  require rows.stride == layout.stride,
+    rows.start == layout.offset + y * layout.stride + x * pixel_size
+  claim rows.lie_at(layout, pixel_size, x, y, width, height, size)
+  claim layout.width <= size and layout.height <= size
+
+  prove every row in 0..height {
+    rows.position(row) == address(layout, pixel_size, x, y + row)
+      and 0 <= rows.position(row) <= size - width * pixel_size
+  } by {
+    unfold rows.position(row)
+    unfold row_start(layout, y + row)
+    mul_monotonic(y + row, layout.height - 1, layout.stride)
+  }
+
+  prove every a in 0..height {
+    every b in a + 1..height { rows.position(a) + width * pixel_size <= rows.position(b) }
+  }
 }

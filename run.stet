@@ -19,7 +19,7 @@ pub spec fn level_of(mask: [u8]?, x: Int) -> u8 {
 pub spec fn blended(recipe: Recipe, top: u32, bottom: u32, level: u8, opacity: u8) -> u32 {
   opaque
 
-  claim if level == 0 { result == bottom }
+  claim if level == 0 or recipe.source.alpha_of(top) == 0 { result == bottom }
 
   recipe.blend(top, bottom, coverage_of(level, opacity))
 }

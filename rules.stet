@@ -1,0 +1,134 @@
+// What a call has to do, pixel by pixel, with no clipping and no order of work. These definitions
+// are only for the claims in layer_blend.stet.
+import ./geometry { Layout, Rect }
+import ./plan { Mask, Request }
+import ./run { blended, pixel_at }
+
+pub spec fn has_pixel(layout: Layout, x: Int, y: Int) -> Bool {
+  0 <= x < layout.width and 0 <= y < layout.height
+}
+
+pub spec fn row_start(layout: Layout, y: Int) -> Int {
+  opaque
+  layout.offset + y * layout.stride
+}
+
+pub spec fn address(layout: Layout, pixel_size: Int, x: Int, y: Int) -> Int {
+  row_start(layout, y) + x * pixel_size
+}
+
+pub spec fn holds(rect: Rect, x: Int, y: Int) -> Bool {
+  rect.x <= x < rect.x + rect.width and rect.y <= y < rect.y + rect.height
+}
+
+// The rows don't overlap, and the last pixel is within `size` bytes.
+pub spec fn is_sound(layout: Layout, pixel_size: Int, size: Int) -> Bool {
+  Layout { width, height, stride, offset } = layout
+  if width < 0 or height < 0 or offset < 0 or stride < width * pixel_size { return false }
+  width == 0 or height == 0 or offset + (height - 1) * stride + width * pixel_size <= size
+}
+
+pub spec fn is_valid(
+  request: Request,
+  mask: Mask?,
+  destination_size: Int,
+  source_size: Int,
+) -> Bool {
+  if mask is some(m) and not is_sound(m.layout, 1, m.bytes.size) { return false }
+  if request.clip is some(clip) and (clip.width < 0 or clip.height < 0) { return false }
+  request.area.width >= 0
+    and request.area.height >= 0
+    and is_sound(request.destination, 4, destination_size)
+    and is_sound(request.source, 4, source_size)
+}
+
+// The request blends a source pixel onto the destination's pixel (x, y).
+pub spec fn reaches(request: Request, mask: Mask?, x: Int, y: Int) -> Bool {
+  opaque
+  (source_x, source_y) = (x - request.to.x + request.area.x, y - request.to.y + request.area.y)
+  if request.clip is some(clip) and not holds(clip, x, y) { return false }
+  if mask is some(m) and not has_pixel(m.layout, x - m.at.x, y - m.at.y) { return false }
+  has_pixel(request.destination, x, y)
+    and has_pixel(request.source, source_x, source_y)
+    and holds(request.area, source_x, source_y)
+}
+
+// One call's arguments, with the bytes of both pictures as they were before it.
+pub spec data Paste { before: [u8], source: [u8], request: Request, mask: Mask? }
+
+// The pixel (x, y) of the destination, if its buffer holds `bytes`.
+pub spec fn Paste.pixel(self, bytes: [u8], x: Int, y: Int) -> u32 {
+  pixel_at(bytes, address(@request.destination, 4, x, y))
+}
+
+// The source pixel that lands on (x, y).
+pub spec fn Paste.top(self, x: Int, y: Int) -> u32 {
+  Request { area, to, .. } = @request
+  pixel_at(@source, address(@request.source, 4, x - to.x + area.x, y - to.y + area.y))
+}
+
+// The mask's level over (x, y).
+pub spec fn Paste.level(self, x: Int, y: Int) -> u8 {
+  m = @mask else return 255
+  at = address(m.layout, 1, x - m.at.x, y - m.at.y)
+  if 0 <= at < m.bytes.size { m.bytes[at] } else { 0 }
+}
+
+// What the pixel (x, y) should become.
+pub spec fn Paste.wanted(self, x: Int, y: Int) -> u32 {
+  opaque
+  bottom = @pixel(@before, x, y)
+  if not reaches(@request, @mask, x, y) { return bottom }
+  blended(@request.recipe, @top(x, y), bottom, @level(x, y), @request.opacity)
+}
+
+pub spec fn Paste.is_drawn(self, after: [u8]) -> Bool {
+  every y in 0..@request.destination.height {
+    every x in 0..@request.destination.width { @pixel(after, x, y) == @wanted(x, y) }
+  }
+}
+
+// Byte `i` of the destination's buffer belongs to a pixel that the request reaches.
+pub spec fn Paste.is_reached(self, i: Int) -> Bool {
+  layout = @request.destination
+  any y in 0..layout.height {
+    any x in 0..layout.width {
+      reaches(@request, @mask, x, y) and 0 <= i - address(layout, 4, x, y) < 4
+    }
+  }
+}
+
+pub spec fn Paste.is_contained(self, after: [u8]) -> Bool {
+  after.size == @before.size
+    and every i in 0..after.size { after[i] == @before[i] or @is_reached(i) }
+}
+
+pub spec fn Paste.differs(self, after: [u8], x: Int, y: Int) -> Bool {
+  has_pixel(@request.destination, x, y) and @pixel(after, x, y) != @pixel(@before, x, y)
+}
+
+// No pixel has changed where the source's alpha is 0.
+pub spec fn Paste.ignores_transparent(self, after: [u8]) -> Bool {
+  every y in 0..@request.destination.height {
+    every x in 0..@request.destination.width {
+      if @request.recipe.source.alpha_of(@top(x, y)) == 0 { not @differs(after, x, y) }
+    }
+  }
+}
+
+// `rect` holds every changed pixel, and it's either all zeros or has one on each of its four edges.
+pub spec fn Paste.is_smallest(self, rect: Rect, after: [u8]) -> Bool {
+  Layout { width, height, .. } = @request.destination
+  holds_all = every y in 0..height {
+    every x in 0..width {
+      if @differs(after, x, y) { holds(rect, x, y) }
+    }
+  }
+
+  if rect == (Rect { x: 0, y: 0, width: 0, height: 0 }) { return holds_all }
+  holds_all
+    and (any y in 0..height { @differs(after, rect.x, y) })
+    and (any y in 0..height { @differs(after, rect.x + rect.width - 1, y) })
+    and (any x in 0..width { @differs(after, x, rect.y) })
+    and (any x in 0..width { @differs(after, x, rect.y + rect.height - 1) })
+}
