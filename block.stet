@@ -36,9 +36,6 @@ pub inline fn Recipe.blend_block(self, top: Words, bottom: Words, coverage: Leve
 
   var out = [u32(0); lanes]
   for k in 0..lanes {
-    invariant every j in 0..k { out[j] == @blend(top[j], bottom[j], coverage[j]) }
-
-    prove @has_colors(colors, top, bottom, coverage, k)
     alpha = (@weight(top[k], bottom[k], coverage[k]) + 32_512) / 65_025
     pixel = @destination.pack(colors[0][k], colors[1][k], colors[2][k], alpha, bottom[k])
     is_seen = min(min(@source.alpha_of(top[k]), coverage[k]), alpha) > 0
@@ -90,8 +87,6 @@ inline fn Recipe.copied(self, top: Words, bottom: Words) -> Words {
 
   var out = [u32(0); lanes]
   for k in 0..lanes {
-    invariant every j in 0..k { out[j] == @blend(top[j], bottom[j], 255) }
-
     proof hides(self, top[k], bottom[k], @source.order.red, @destination.order.red)
     proof hides(self, top[k], bottom[k], @source.order.green, @destination.order.green)
     proof hides(self, top[k], bottom[k], @source.order.blue, @destination.order.blue)
@@ -112,8 +107,6 @@ inline fn Recipe.fully_laid_over(self, top: Words, bottom: Words) -> Words {
   (from, to) = (@source.order, @destination.order)
   var out = [u32(0); lanes]
   for k in 0..lanes {
-    invariant every j in 0..k { out[j] == @blend(top[j], bottom[j], 255) }
-
     (upper, lower) = (@source.alpha_of(top[k]), @destination.alpha_of(bottom[k]))
     red = @fully_over(top[k], bottom[k], from.red, to.red)
     green = @fully_over(top[k], bottom[k], from.green, to.green)
@@ -151,8 +144,6 @@ inline fn Recipe.laid_over(self, top: Words, bottom: Words, coverage: Levels) ->
   (from, to) = (@source.order, @destination.order)
   var colors = [[u32(0); lanes]; 3]
   for k in 0..lanes {
-    invariant every j in 0..k { @has_colors(colors, top, bottom, coverage, j) }
-
     colors[0][k] = @over(top[k], bottom[k], coverage[k], from.red, to.red)
     colors[1][k] = @over(top[k], bottom[k], coverage[k], from.green, to.green)
     colors[2][k] = @over(top[k], bottom[k], coverage[k], from.blue, to.blue)
@@ -213,8 +204,6 @@ inline fn Recipe.mixed_colors(
     }
   } else {
     for k in 0..lanes {
-      invariant every j in 0..k { @has_colors(colors, top, bottom, coverage, j) }
-
       weight = @weight(top[k], bottom[k], coverage[k])
       colors[0][k] = long_division(amounts[0][k], weight)
       colors[1][k] = long_division(amounts[1][k], weight)

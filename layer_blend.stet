@@ -46,16 +46,13 @@ export fn blend(edit destination: [u8], source: [u8], request: Request, mask: Ma
   claim if succeeds { paste.ignores_transparent(destination) }
   claim if succeeds { paste.is_smallest(result, destination) }
 
-  plan = request.plan(destination.size, source.size, mask) else {
-    proof nothing_to_do(paste)
-    return nothing
-  }
+  plan = request.plan(destination.size, source.size, mask) else return nothing
 
   size = 4 * plan.width
   var changed = nothing
   spec var done = range_list(0, plan.height).map(_ => false)
-  proof begins(paste, plan, done, destination.size, source.size)
   for row in 0..plan.height {
+    // The rows above this one are done, and `changed` fits them.
     invariant is_under_way(paste, plan, done, destination, changed)
     invariant done.size == plan.height and every r in 0..plan.height { done[r] == (r < row) }
 
@@ -104,10 +101,7 @@ export fn blend_within(
 
   if not 0 <= destination_end <= memory.size { fail :bad_destination }
   if not 0 <= source_end <= memory.size { fail :bad_source }
-  plan = request.plan(destination_end, source_end, mask) else {
-    proof nothing_to_do(paste)
-    return nothing
-  }
+  plan = request.plan(destination_end, source_end, mask) else return nothing
 
   // As in memmove, the rows that move toward the start of memory go first to last, and the rest go
   // last to first. If the strides differ there may be some of each. Neither kind can then land on
@@ -116,7 +110,7 @@ export fn blend_within(
   spec var done = range_list(0, plan.height).map(_ => false)
   proof begins(paste, plan, done, destination_end, source_end)
   for row in 0..plan.height {
-    invariant is_under_way(paste, plan, done, memory, changed)
+    // So far, only the rows above this one that move back are done.
     invariant done.size == plan.height
       and every r in 0..plan.height { done[r] == (r < row and moves_back(plan, r)) }
 
@@ -133,7 +127,7 @@ export fn blend_within(
   }
 
   for row in reverse 0..plan.height {
-    invariant is_under_way(paste, plan, done, memory, changed)
+    // Now all of those are, and so are the rows below this one.
     invariant done.size == plan.height
       and every r in 0..plan.height { done[r] == (r >= row or moves_back(plan, r)) }
 

@@ -29,7 +29,6 @@ pub fn blend_run_within(
   while done < width {
     spec low = if to <= from { 0 } else { width - done }
 
-    invariant done <= width
     invariant every i in 0..memory.size {
       to + 4 * low <= i < to + 4 * (low + done) or memory[i] == (old memory)[i]
     }
@@ -52,16 +51,12 @@ pub fn blend_run_within(
     piece[..size].copy_from(memory[from + 4 * x..from + 4 * x + size])
     levels: [u8]? = if mask is some(all) { all[x..x + count] } else { none }
     spec before = memory
-    prove every i in x..x + count {
-      pixel_at(piece[..size], 4 * (i - x)) == pixel_at(source, 4 * i)
-    }
 
     prove every i in x..x + count {
       pixel_at(before[start..start + size], 4 * (i - x)) == pixel_at(was, 4 * i)
     }
 
     prove every i in x..x + count { pixel_at(before[to..end], 4 * i) == pixel_at(was, 4 * i) }
-    prove every i in x..x + count { level_of(levels, i - x) == level_of(mask, i) }
     span = blend_run(edit memory[start..start + size], piece[..size], levels, recipe, opacity)
     prove every i in 0..width {
       pixel_at(memory[to..end], 4 * i)

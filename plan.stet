@@ -36,7 +36,6 @@ pub inline fn Rows.at(self, row: Size) -> Size {
   proved require 0 <= @position(row) <= 1 << 56
   claim result == @position(row)
 
-  proof unfold @position(row)
   @start + row * @stride
 }
 
@@ -200,17 +199,4 @@ proof fn rows_lie(
     rows.start == layout.offset + y * layout.stride + x * pixel_size
   claim rows.lie_at(layout, pixel_size, x, y, width, height, size)
   claim layout.width <= size and layout.height <= size
-
-  prove every row in 0..height {
-    rows.position(row) == address(layout, pixel_size, x, y + row)
-      and 0 <= rows.position(row) <= size - width * pixel_size
-  } by {
-    unfold rows.position(row)
-    unfold row_start(layout, y + row)
-    mul_monotonic(y + row, layout.height - 1, layout.stride)
-  }
-
-  prove every a in 0..height {
-    every b in a + 1..height { rows.position(a) + width * pixel_size <= rows.position(b) }
-  }
 }

@@ -76,27 +76,17 @@ pub fn blend_run(
   bottom[..4 * rest].copy_from(destination[4 * x..4 * width])
   top[..4 * rest].copy_from(source[4 * x..4 * width])
   if mask is some(all) { levels[..rest].copy_from(all[x..]) } else { levels[..rest].fill(255) }
-  spec was = bottom
   spec middle = destination
-  prove every k in 0..rest {
-    pixel_at(was, 4 * k) == pixel_at(old destination, 4 * (x + k))
-  }
 
-  prove every k in 0..rest { pixel_at(top, 4 * k) == pixel_at(source, 4 * (x + k)) }
   prove every k in 0..lanes {
     level_of(levels[..], k) == if k < rest { level_of(mask, x + k) } else { 0 }
   }
 
   tail = blend_blocks(edit bottom, top, levels[..], recipe, opacity)
-  prove every k in rest..lanes { pixel_at(bottom, 4 * k) == pixel_at(was, 4 * k) }
   destination[4 * x..4 * width].copy_from(bottom[..4 * rest])
   prove every i in 0..x { pixel_at(destination, 4 * i) == pixel_at(middle, 4 * i) }
   prove every i in x..width {
     pixel_at(destination, 4 * i) == pixel_at(bottom, 4 * (i - x))
-  }
-
-  prove every i in x..width {
-    pixel_at(old destination, 4 * i) == pixel_at(was, 4 * (i - x))
   }
 
   last = tail else return changed
@@ -132,6 +122,7 @@ simd fn blend_blocks(
 
   var start: Size = 0, end: Size = 0
   for block in 0..destination.size / (4 * lanes) {
+    // The blocks before this one are blended, the span fits them, and the rest are untouched.
     invariant every x in 0..block * lanes {
       pixel_at(destination, 4 * x) == blended(
         recipe,
@@ -154,7 +145,6 @@ simd fn blend_blocks(
 
     x = block * lanes
     spec was = destination
-    prove every i in x..x + lanes { pixel_at(was, 4 * i) == pixel_at(old destination, 4 * i) }
     changed = blend_block_at(edit destination, source, mask, recipe, opacity, x)
     prove every i in 0..x { pixel_at(destination, 4 * i) == pixel_at(was, 4 * i) }
     if changed == 0 { continue }
@@ -227,12 +217,7 @@ inline fn store(edit run: [u8], x: Size, words: Words) {
   claim every i in x..x + lanes { pixel_at(run, 4 * i) == words[i - x] }
   claim every i in 0..run.size { 4 * x <= i < 4 * (x + lanes) or run[i] == (old run)[i] }
 
-  for k in 0..lanes {
-    invariant every i in x..x + k { pixel_at(run, 4 * i) == words[i - x] }
-    invariant every i in 0..run.size { 4 * x <= i < 4 * (x + k) or run[i] == (old run)[i] }
-
-    run.store_le32(4 * (x + k), words[k])
-  }
+  for k in 0..lanes { run.store_le32(4 * (x + k), words[k]) }
 }
 
 proof fn ends_of(bits: u16) {

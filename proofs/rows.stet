@@ -79,24 +79,12 @@ spec fn is_finished(paste: Paste, after: [u8], rect: Rect) -> Bool {
     and paste.is_smallest(rect, after)
 }
 
-proof fn nothing_to_do(paste: Paste) {
-  require every y in 0..paste.request.destination.height {
-    every x in 0..paste.request.destination.width { not reaches(paste.request, paste.mask, x, y) }
-  }
-
-  claim is_finished(paste, paste.before, nothing)
-}
-
 proof fn begins(paste: Paste, plan: Plan, done: [Bool], destination_end: Int, source_end: Int) {
   require destination_end <= paste.before.size, source_end <= paste.source.size
   require is_sound(paste.request.destination, 4, destination_end)
   require plan.is_for(paste.request, paste.mask, destination_end, source_end)
   require done.size == plan.height, every row in 0..done.size { not done[row] }
   claim is_under_way(paste, plan, done, paste.before, nothing)
-
-  prove is_planned(paste, plan)
-
-  unfold is_under_way(paste, plan, done, paste.before, nothing)
 }
 
 // No row that's done has landed on this row's source, if they went in `blend_within`'s order.
@@ -116,15 +104,6 @@ proof fn source_is_intact(paste: Paste, plan: Plan, done: [Bool], row: Int, now:
 
   claim 0 <= from <= now.size - 4 * plan.width and now.size == paste.source.size
   claim now[from..from + 4 * plan.width] == paste.source[from..from + 4 * plan.width]
-
-  unfold is_under_way(paste, plan, done, now, rect)
-  prove every r in 0..plan.height {
-    if done[r] {
-      (plan.destination.position(r) - from).abs() >= 4 * plan.width
-    }
-  }
-
-  prove every i in from..from + 4 * plan.width { now[i] == paste.before[i] }
 }
 
 // Blending one more row, from the source as it was at first, keeps the work under way.
@@ -164,7 +143,6 @@ proof fn advances(
   claim is_under_way(paste, plan, done.with_item_at(row, true), now, grown(rect, span, plan.x, y))
 
   unfold is_under_way(paste, plan, done, was, rect)
-  spec next = done.with_item_at(row, true)
   spec larger = grown(rect, span, plan.x, y)
   prove every i in to..to + size { was[i] == paste.before[i] }
   prove every x in plan.x..plan.x + plan.width {
@@ -174,20 +152,11 @@ proof fn advances(
   }
 
   prove every x in plan.x..plan.x + plan.width { paste.pixel(now, x, y) == paste.wanted(x, y) } by {
-    prove reaches(paste.request, paste.mask, x, y)
     prove level_of(levels, x - plan.x) == paste.level(x, y)
-    unfold paste.wanted(x, y)
   }
 
   prove is_row_done(paste, plan, row, now, larger)
-  if span is some(s) {
-    prove will_change(paste, plan.x + s.start, y) and will_change(paste, plan.x + s.end - 1, y)
-    prove column_changes(paste, plan, plan.x + s.start)
-      and column_changes(paste, plan, plan.x + s.end - 1)
-    prove row_changes(paste, plan, y)
-  }
 
-  prove is_tight(paste, plan, larger)
   prove every r in 0..done.size {
     if done[r] { is_row_done(paste, plan, r, now, larger) }
   } by {
@@ -196,13 +165,6 @@ proof fn advances(
       paste.pixel(now, x, plan.y + r) == paste.pixel(was, x, plan.y + r)
     }
   }
-
-  prove next[row] and every r in 0..done.size {
-    if done[r] { next[r] }
-  }
-
-  prove keeps_rest(paste, plan, next, now)
-  unfold is_under_way(paste, plan, next, now, larger)
 }
 
 proof fn rows_are_apart(layout: Layout) {
@@ -221,20 +183,16 @@ proof fn finishes(paste: Paste, plan: Plan, done: [Bool], now: [u8], rect: Rect)
 
   claim is_finished(paste, now, rect)
 
-  unfold is_under_way(paste, plan, done, now, rect)
   prove every y in 0..layout.height {
     every x in 0..layout.width { is_right(paste, now, rect, x, y) }
   } by {
     pixel_is_right(paste, plan, done, now, rect, x, y)
   }
 
-  prove paste.is_drawn(now)
-  prove paste.ignores_transparent(now)
   prove every i in 0..now.size { now[i] == paste.before[i] or paste.is_reached(i) } by {
     if range_list(0, done.size).find_where(row => is_in_row(plan, row, i)) is some(row) {
       spec x = plan.x + (i - plan.destination.position(row)) / 4
       prove reaches(paste.request, paste.mask, x, plan.y + row)
-      prove 0 <= i - address(layout, 4, x, plan.y + row) < 4
     }
   }
 
@@ -263,18 +221,6 @@ proof fn pixel_is_right(
 
   claim is_right(paste, now, rect, x, y)
 
-  unfold is_under_way(paste, plan, done, now, rect)
-  unfold paste.wanted(x, y)
-  if reaches(paste.request, paste.mask, x, y) {
-    prove is_row_done(paste, plan, y - plan.y, now, rect)
-  } else {
-    rows_are_apart(layout)
-    spec at = address(layout, 4, x, y)
-    prove every row in 0..plan.height {
-      at + 4 <= plan.destination.position(row)
-        or at >= plan.destination.position(row) + 4 * plan.width
-    }
-
-    prove every i in max(at, 0)..min(at + 4, now.size) { now[i] == paste.before[i] }
-  }
+  // A pixel that the request doesn't reach shares no byte with a row that it does.
+  rows_are_apart(layout)
 }

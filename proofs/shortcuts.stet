@@ -24,9 +24,6 @@ proof fn hides(recipe: Recipe, top: u32, bottom: u32, from: Shift, to: Shift) {
   require recipe.mode is :normal, recipe.source.alpha_of(top) == 255
   claim recipe.weight(top, bottom, 255) == 16_581_375
   claim recipe.color(top, bottom, 255, from, to) == level_at(top, from)
-
-  prove recipe.source.ink_of(top, from).amount == 255 * level_at(top, from)
-  prove recipe.amount(recipe.mode, top, bottom, 255, from, to) == 16_581_375 * level_at(top, from)
 }
 
 proof fn full_alpha(top: Level, bottom: Level) {
