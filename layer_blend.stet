@@ -2,7 +2,9 @@
 import ./geometry { Layout, Rect }
 import ./overlap { blend_run_within }
 import ./plan { Mask, Plan, Refusal, Request }
-import ./rules { Paste, address, has_pixel, holds, is_sound, is_valid, reaches, row_start }
+import ./rules {
+  Paste, address, has_pixel, holds, is_sound, is_transparent, is_valid, reaches, row_start,
+}
 import ./run { Span, blend_run, blended, is_blended, is_change, level_of, pixel_at }
 
 part proofs/rows
@@ -30,7 +32,7 @@ fn grown(rect: Rect, span: Span?, x: Size, y: Size) -> Rect {
 // destination that changed, which is all zeros if none did.
 export fn blend(edit destination: [u8], source: [u8], request: Request, mask: Mask?) -> Rect
     fails Refusal {
-  spec paste = Paste { before: old destination, source: source, request, mask }
+  spec paste = Paste { before: old destination, source, request, mask }
   claim never allocates
   claim terminates
   claim succeeds == is_valid(request, mask, destination.size, source.size)

@@ -1,6 +1,7 @@
 // What a call has to do, pixel by pixel, with no clipping and no order of work. These definitions
 // are only for the claims in layer_blend.stet.
 import ./geometry { Layout, Rect }
+import ./pixel { Format }
 import ./plan { Mask, Request }
 import ./run { blended, pixel_at }
 
@@ -107,11 +108,17 @@ pub spec fn Paste.differs(self, after: [u8], x: Int, y: Int) -> Bool {
   has_pixel(@request.destination, x, y) and @pixel(after, x, y) != @pixel(@before, x, y)
 }
 
-// No pixel has changed where the source's alpha is 0.
+// This finds the alpha byte for itself, so that it can't share a slip with the code that blends.
+pub spec fn is_transparent(format: Format, pixel: u32) -> Bool {
+  alpha_byte = if format.order is :rgba | :bgra { pixel >> 24 } else { pixel & 255 }
+  format.alpha is not :opaque and alpha_byte == 0
+}
+
+// No pixel has changed where the source is transparent.
 pub spec fn Paste.ignores_transparent(self, after: [u8]) -> Bool {
   every y in 0..@request.destination.height {
     every x in 0..@request.destination.width {
-      if @request.recipe.source.alpha_of(@top(x, y)) == 0 { not @differs(after, x, y) }
+      if is_transparent(@request.recipe.source, @top(x, y)) { not @differs(after, x, y) }
     }
   }
 }

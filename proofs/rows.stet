@@ -202,7 +202,8 @@ proof fn finishes(paste: Paste, plan: Plan, done: [Bool], now: [u8], rect: Rect)
 spec fn is_right(paste: Paste, now: [u8], rect: Rect, x: Int, y: Int) -> Bool {
   paste.pixel(now, x, y) == paste.wanted(x, y)
     and (holds(rect, x, y) or not will_change(paste, x, y))
-    and (paste.request.recipe.source.alpha_of(paste.top(x, y)) != 0 or not will_change(paste, x, y))
+    and (not is_transparent(paste.request.recipe.source, paste.top(x, y))
+      or not will_change(paste, x, y))
 }
 
 proof fn pixel_is_right(
