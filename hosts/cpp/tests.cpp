@@ -9,6 +9,7 @@
 #include <limits>
 #include <random>
 #include <string>
+#include <thread>
 #include <vector>
 
 #include "layer_blend.hpp"
@@ -262,6 +263,46 @@ void padding_is_neither_read_nor_written() {
   }
 }
 
+// Only the two rows are backed by memory.
+void rows_may_be_more_than_4_gigabytes_apart() {
+  const std::int64_t stride = 5LL << 30;
+  const std::size_t size = stride + 80;
+  void *memory = mmap(nullptr, size, PROT_NONE, MAP_PRIVATE | MAP_ANONYMOUS, -1, 0);
+  CHECK(memory != MAP_FAILED);
+  const Image huge = {static_cast<std::uint8_t *>(memory), size, 20, 2, stride};
+  for (int y : {0, 1}) CHECK(mprotect(huge.data + y * stride, 80, PROT_READ | PROT_WRITE) == 0);
+
+  Bytes white(80, 255);
+  Options down, up;
+  down.to = {0, 1};
+  up.to = {3, -1};
+  CHECK(blend(huge, view(white, 20, 1), down).changed == (Rect{0, 1, 20, 1}));
+  CHECK(blend(huge, huge, up).changed == (Rect{3, 0, 17, 1}));
+  munmap(memory, size);
+}
+
+void threads_may_share_a_source() {
+  Bytes layer(200 * 200 * 4);
+  fill_with_noise(layer.data(), layer.size());
+  const auto paint = [&](Bytes &canvas) {
+    Options options, unknown;
+    options.mode = Mode::difference;
+    unknown.mode = Mode(99);
+    for (options.to.x = -50; options.to.x < 50; options.to.x++) {
+      CHECK(blend(view(canvas, 200, 200), view(layer, 200, 200), options));
+      CHECK(blend(view(canvas, 200, 200), view(layer, 200, 200), unknown).status == Status::bad_argument);
+    }
+  };
+
+  Bytes expected(layer.size());
+  std::vector<Bytes> canvases(4, expected);
+  paint(expected);
+  std::vector<std::thread> threads;
+  for (Bytes &canvas : canvases) threads.emplace_back(paint, std::ref(canvas));
+  for (std::thread &thread : threads) thread.join();
+  for (const Bytes &canvas : canvases) CHECK(canvas == expected);
+}
+
 std::int64_t wild_number() {
   static const std::int64_t edges[] = {least, -(1LL << 32), -(1LL << 31), 1LL << 31, 1LL << 32, 1LL << 62, most};
   return below(8) == 0 ? edges[below(7)] : below(40) - 4;
@@ -305,6 +346,8 @@ int main() {
   overlap_gives_what_a_copy_would();
   overlap_is_refused_only_for_a_mask_or_a_bad_picture();
   padding_is_neither_read_nor_written();
+  rows_may_be_more_than_4_gigabytes_apart();
+  threads_may_share_a_source();
   no_numbers_crash_it();
   std::puts("The C++ tests passed.");
 }
