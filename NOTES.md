@@ -14,3 +14,13 @@ SPEC.md is a brief, so these were decided here.
 5. **A refused call changes nothing.**
 6. **The rectangle that I get back holds every changed pixel, and no smaller one does.**
 7. **Colors come out as the blend mode's formula says,** whatever the channel orders and alpha conventions are.
+
+## Other rules
+- The mask's level times the opacity is rounded to a level from 0 to 255 before it scales the source's alpha.
+- A premultiplied color that's above its alpha counts as equal to its alpha. So a premultiplied source pixel with a color and no alpha adds no light, by rule 3.
+- If a blend would leave a pixel with an alpha of 0, the pixel keeps all of its bytes.
+- Over a transparent part of the destination, every mode shows the source's own color.
+- `add` and `subtract` aren't among the W3C's modes. `add` is the sum of the colors, up to white, and `subtract` is the destination's color minus the source's, down to black.
+- An `area` that's partly off the source is clipped, and the rest of it stays where it would have landed.
+- A picture with no width or no height is valid, and may have a null pointer.
+- A bad argument is refused even if clipping would have left nothing to blend.

@@ -1,3 +1,101 @@
 # layer_blend
 
-Blends one rectangle of pixels onto another, in place, for a program in C++. NOTES.md has its rules.
+Blends one rectangle of pixels onto another, in place, for a program in C++17. You keep your own
+buffers. It clips the rectangle, converts between channel orders and alpha conventions, applies a
+mask, an opacity and a blend mode in integer arithmetic, and returns the smallest rectangle that
+holds every changed pixel. It has no state and uses no heap.
+
+```cpp
+#include <cstdio>
+#include <vector>
+
+#include "layer_blend.hpp"
+
+int main() {
+  using namespace layer_blend;
+  std::vector<std::uint8_t> screen(640 * 480 * 4, 255), sticker(100 * 100 * 4, 128);
+
+  // The bytes and their number, then the width, the height and the bytes from one row to the next.
+  Image window{screen.data(), screen.size(), 640, 480, 640 * 4, Order::bgra, Alpha::opaque};
+  ConstImage layer{sticker.data(), sticker.size(), 100, 100, 100 * 4, Order::rgba, Alpha::straight};
+
+  Options options;
+  options.to = {-30, 420};  // This is partly off the canvas.
+  options.mode = Mode::multiply;
+
+  Result result = blend(window, layer, options);
+  if (!result) return 1;  // It was refused, and result.status says why.
+  std::printf("Redraw %d x %d\n", int(result.changed.width), int(result.changed.height));  // 70 x 60
+}
+```
+
+## Building
+Save that as example.cpp, and run this with gcc or clang:
+
+```sh
+stet release layer_blend.stet --lib c -o out
+cc -O2 -c out/layer_blend_rt.c -o out/rt.o
+cc -O2 -c out/layer_blend_try.c -o out/try.o
+link="-std=c++17 -O2 -Iout -Ihosts/cpp out/rt.o out/try.o out/liblayer_blend.a -pthread"
+c++ example.cpp $link -o out/example && out/example
+c++ hosts/cpp/demo.cpp $link -o out/demo && out/demo out/demo.ppm
+```
+
+The demo draws every mode, a mask, a paste off the canvas and a window over itself.
+
+## What you can pass
+[hosts/cpp/layer_blend.hpp](hosts/cpp/layer_blend.hpp) is the whole interface.
+
+| | |
+|-|-|
+| Pixels | Four bytes, in the order `rgba`, `bgra`, `argb` or `abgr`, at any alignment and with any padding |
+| Alpha | `straight`, `premultiplied`, or `opaque`, whose fourth byte is ignored and keeps its value |
+| Modes | `normal`, `multiply`, `screen`, `overlay`, `hard_light`, `darken`, `lighten`, `difference`, `exclusion`, `add`, `subtract` |
+| Position | `area` of the source goes to `to`, inside an optional `clip`. Any 64-bit coordinates will do. |
+| Mask | One byte for each pixel, placed in the destination's coordinates. Nothing outside it is blended. |
+| Overlap | The source and the destination may overlap in any way, even with different strides. |
+
+A call is refused, with nothing changed, if a picture or the mask doesn't fit its buffer or has a
+stride shorter than its rows, if a width or a height is negative, if an enum has no such value, or if
+the mask's buffer overlaps the destination's (or that of a source that overlaps the destination).
+
+**Each `size` has to be true,** since nothing can check it. Threads may call at the same time, as long
+as none of them changes a buffer that another is using.
+
+## What's proved
+These hold for every input to the two functions in layer_blend.stet, which the C++ header calls.
+rules.stet has their exact terms.
+
+- A call always ends, never panics and never allocates.
+- It's refused exactly when a layout is unsound or a size is negative, and then nothing changes.
+- Each pixel that the request reaches is blended once, from the right source pixel and mask level.
+  Every other byte keeps its value, including padding.
+- A fully transparent source pixel changes nothing.
+- If the pictures overlap, every pixel is blended from the source as it was before the call.
+- The returned rectangle holds every changed pixel, and has one on each of its four edges. If none
+  changed, it's all zeros.
+- The vector code gives the same bytes as the one-pixel function, `Recipe.blend`.
+
+## What's only tested
+- **The colors.** `Recipe.blend`, its helpers and the product of mask and opacity are compared with
+  the W3C's formulas in floating point, and each channel is within 0.51 of a level. The built library
+  is tried on every pair of alphas, in every mode and alpha convention, with and without AVX-512.
+- **That padding isn't even read, or rewritten with the same value.** Tests put an inaccessible page
+  next to each row.
+- **The C++ header,** which finds overlapping buffers, and refuses null pointers, unknown enum values
+  and overlapping masks.
+
+test/hosts.sh runs the C++ tests, the demo and the benchmark.
+
+## Speed
+hosts/cpp/bench.cpp gave these times for 3840 x 2160 pixels, on one core of a Xeon with AVX-512.
+With only AVX2 they're about half as long again.
+
+| Blend | ms |
+|-|-:|
+| An opaque layer onto a window | 4 |
+| A window scrolled over itself | 6 |
+| A translucent layer onto a window | 10 |
+| The same through a mask | 15 |
+| Multiply, onto a window | 21 |
+| Overlay, with both layers translucent and straight | 36 |
