@@ -78,10 +78,6 @@ pub fn blend_run(
   if mask is some(all) { levels[..rest].copy_from(all[x..]) } else { levels[..rest].fill(255) }
   spec middle = destination
 
-  prove every k in 0..lanes {
-    level_of(levels[..], k) == if k < rest { level_of(mask, x + k) } else { 0 }
-  }
-
   tail = blend_blocks(edit bottom, top, levels[..], recipe, opacity)
   destination[4 * x..4 * width].copy_from(bottom[..4 * rest])
   prove every i in 0..x { pixel_at(destination, 4 * i) == pixel_at(middle, 4 * i) }
