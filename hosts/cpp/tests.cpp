@@ -3,9 +3,11 @@
 #include <unistd.h>
 
 #include <algorithm>
+#include <array>
 #include <cmath>
 #include <cstdio>
 #include <cstdlib>
+#include <cstring>
 #include <limits>
 #include <random>
 #include <string>
@@ -35,12 +37,18 @@ std::mt19937_64 rng(1);
 std::int64_t below(std::int64_t limit) { return static_cast<std::int64_t>(rng() % limit); }
 
 void fill_with_noise(std::uint8_t *data, std::size_t size) {
-  std::generate_n(data, size, [] { return static_cast<std::uint8_t>(rng()); });
+  for (std::size_t i = 0; i < size; i += 8) {
+    const std::uint64_t noise = rng();
+    std::memcpy(data + i, &noise, std::min<std::size_t>(8, size - i));
+  }
 }
 
 Image view(Bytes &bytes, std::int64_t width, std::int64_t height) {
   return {bytes.data(), bytes.size(), width, height, 4 * width};
 }
+
+// This lets a test compare rectangles without the header's own `==`.
+std::array<std::int64_t, 4> numbers_of(const Rect &rect) { return {rect.x, rect.y, rect.width, rect.height}; }
 
 // Pages of noise, each between two that end the process if they're read or written.
 class FencedPages {
@@ -132,6 +140,26 @@ double channel_of(const Image &image, const std::uint8_t *pixel, char channel) {
   return stored / std::max(stored, channel_of(image, pixel, 'a'));
 }
 
+// Checks that `after` is what the pixel `bottom` should become under `top` and a mask's `level`.
+void check_pixel(const Image &to, const Image &from, const Options &options, std::uint8_t level,
+                 const std::uint8_t *top, const std::uint8_t *bottom, const std::uint8_t *after) {
+  const double a = channel_of(from, top, 'a') * std::round(level * options.opacity / 255.0) / 255;
+  const double b = channel_of(to, bottom, 'a'), alpha = a + b * (1 - a);
+  if (a == 0 || 255 * alpha < 0.5) {
+    CHECK(std::equal(after, after + 4, bottom));
+    return;
+  }
+
+  const std::size_t at = position(to, 'a');
+  CHECK(after[at] == (to.alpha == Alpha::opaque ? bottom[at] : std::lround(255 * alpha)));
+  for (char channel : {'r', 'g', 'b'}) {
+    const double s = channel_of(from, top, channel), d = channel_of(to, bottom, channel);
+    const double color = a * (1 - b) * s + a * b * mix(options.mode, s, d) + (1 - a) * b * d;
+    const double exact = 255 * (to.alpha == Alpha::premultiplied ? color : color / alpha);
+    CHECK(std::abs(after[position(to, channel)] - exact) < 0.51);
+  }
+}
+
 // Stet's tests run vector code a lane at a time, so this tries the real instructions, on every pair
 // of alphas in every mode and convention.
 void colors_follow_the_formula(Mode mode, Alpha from_alpha, Alpha to_alpha, bool is_masked) {
@@ -156,23 +184,108 @@ void colors_follow_the_formula(Mode mode, Alpha from_alpha, Alpha to_alpha, bool
   const Bytes before = canvas;
   CHECK(blend(to, from, options));
   for (int i = 0; i < 1 << 16; i++) {
-    const std::uint8_t *top = &layer[4 * i], *bottom = &before[4 * i], *after = &canvas[4 * i];
-    const double a = channel_of(from, top, 'a') * std::round(levels[i] * options.opacity / 255.0) / 255;
-    const double b = channel_of(to, bottom, 'a'), alpha = a + b * (1 - a);
-    if (a == 0 || 255 * alpha < 0.5) {
-      CHECK(std::equal(after, after + 4, bottom));
-      continue;
-    }
+    check_pixel(to, from, options, levels[i], &layer[4 * i], &before[4 * i], &canvas[4 * i]);
+  }
+}
 
-    const std::size_t at = position(to, 'a');
-    CHECK(after[at] == (to_alpha == Alpha::opaque ? bottom[at] : std::lround(255 * alpha)));
-    for (char channel : {'r', 'g', 'b'}) {
-      const double s = channel_of(from, top, channel), d = channel_of(to, bottom, channel);
-      const double color = a * (1 - b) * s + a * b * mix(mode, s, d) + (1 - a) * b * d;
-      const double exact = 255 * (to_alpha == Alpha::premultiplied ? color : color / alpha);
-      CHECK(std::abs(after[position(to, channel)] - exact) < 0.51);
+// One call's arguments.
+struct Paste {
+  Image to, from;
+  Options options;
+
+  Result run() const { return blend(to, from, options); }
+};
+
+Point any_point() { return {below(13) - 6, below(5) - 2}; }
+
+Rect any_rect() {
+  const Point corner = any_point();
+  return {corner.x, corner.y, below(4) ? below(50) : 700, below(12)};
+}
+
+// Each option is there or not, whatever the others are, and no number is always 0.
+Options any_options(const std::uint8_t *levels) {
+  Options options;
+  options.to = any_point();
+  if (below(2)) options.area = any_rect();
+  if (below(2)) options.clip = any_rect();
+  if (below(2)) {
+    const std::int64_t width = 1 + below(below(4) ? 50 : 700), height = 1 + below(8);
+    const std::int64_t stride = width + below(9);
+    options.mask = Mask{levels, std::size_t((height - 1) * stride + width), width, height, stride, any_point()};
+  }
+  options.mode = Mode(below(11));
+  if (below(2)) options.opacity = below(256);
+  return options;
+}
+
+// This is enough bytes for any of these pictures or masks, and for where it's put.
+constexpr std::size_t room = 6000;
+
+// Returns a paste whose destination starts in the first `room` bytes of `memory`. Its source starts
+// there too if they're to share memory, and otherwise in the next. Its mask is in the third.
+Paste any_paste(Bytes &memory, bool is_shared) {
+  const auto any_image = [](std::uint8_t *start) {
+    const std::int64_t width = 1 + below(50), height = 1 + below(12);
+    const std::int64_t stride = 4 * width + below(2) * below(40);
+    const std::size_t size = (height - 1) * stride + 4 * width + below(2) * below(9);
+    return Image{start + below(100), size, width, height, stride, Order(below(4)), Alpha(below(3))};
+  };
+  return {any_image(&memory[0]), any_image(&memory[is_shared ? 0 : room]), any_options(&memory[2 * room])};
+}
+
+bool holds(const Rect &rect, std::int64_t x, std::int64_t y) {
+  return rect.x <= x && x < rect.x + rect.width && rect.y <= y && y < rect.y + rect.height;
+}
+
+// Makes a valid paste whose buffers are all in `memory`, and checks every byte of that and the
+// rectangle. It goes by the header's comments, a pixel at a time, and calls nothing else of the
+// library's. Returns whether anything changed.
+bool check_paste(Bytes &memory, const Paste &paste) {
+  const auto &[to, from, options] = paste;
+  const Bytes before = memory;
+  const auto was = [&](const std::uint8_t *now) { return &before[now - memory.data()]; };
+  const Result result = paste.run();
+  CHECK(result);
+
+  Bytes expected = before;
+  std::int64_t left = most, top = most, right = 0, bottom = 0;
+  const Rect all = {0, 0, from.width, from.height}, area = options.area.value_or(all);
+  for (std::int64_t y = 0; y < to.height; y++) {
+    for (std::int64_t x = 0; x < to.width; x++) {
+      const Point source = {x - options.to.x + area.x, y - options.to.y + area.y};
+      if (!holds(area, source.x, source.y) || !holds(all, source.x, source.y)) continue;
+      if (options.clip && !holds(*options.clip, x, y)) continue;
+      std::uint8_t level = 255;
+      if (const auto &mask = options.mask) {
+        if (!holds({mask->at.x, mask->at.y, mask->width, mask->height}, x, y)) continue;
+        level = *was(mask->data + (y - mask->at.y) * mask->stride + (x - mask->at.x));
+      }
+
+      const std::uint8_t *pixel = to.data + y * to.stride + 4 * x;
+      check_pixel(to, from, options, level, was(from.data + source.y * from.stride + 4 * source.x), was(pixel), pixel);
+      std::copy_n(pixel, 4, &expected[pixel - memory.data()]);
+      if (std::equal(pixel, pixel + 4, was(pixel))) continue;
+      left = std::min(left, x), right = std::max(right, x + 1);
+      top = std::min(top, y), bottom = std::max(bottom, y + 1);
     }
   }
+
+  CHECK(memory == expected);
+  const Rect changed = right == 0 ? Rect{} : Rect{left, top, right - left, bottom - top};
+  CHECK(numbers_of(result.changed) == numbers_of(changed));
+  return right != 0;
+}
+
+// The header has one way into the library for buffers that overlap, and another for the rest.
+void every_mix_of_options_is_obeyed(bool is_shared) {
+  Bytes memory(3 * room);
+  int drawn = 0;
+  for (int i = 0; i < 10000; i++) {
+    fill_with_noise(memory.data(), memory.size());
+    drawn += check_paste(memory, any_paste(memory, is_shared));
+  }
+  CHECK(drawn > 5000);
 }
 
 void refusals_change_nothing() {
@@ -197,7 +310,8 @@ void refusals_change_nothing() {
 
 // Two pictures of any strides, at any bytes of one block, which mostly overlap.
 void overlap_gives_what_a_copy_would() {
-  Bytes memory(16000);
+  Bytes memory(16000), levels(room);
+  fill_with_noise(levels.data(), levels.size());
   const auto any_image = [&] {
     const std::int64_t width = 1 + below(below(4) ? 30 : 700), height = 1 + below(5);
     const std::int64_t stride = 4 * width + below(40);
@@ -205,12 +319,13 @@ void overlap_gives_what_a_copy_would() {
     return Image{&memory[below(300)], size, width, height, stride, Order(below(4)), Alpha(below(3))};
   };
 
-  for (int i = 0; i < 20000; i++) {
+  for (int i = 0; i < 40000; i++) {
     fill_with_noise(memory.data(), memory.size());
     const Image to = any_image(), from = any_image();
     Options options;
     options.to = {below(9) - 4, below(3) - 1};
     options.mode = Mode(below(11));
+    if (i % 2) options = any_options(levels.data());
 
     Bytes expected = memory, separate = memory;
     Image expected_to = to, separate_from = from;
@@ -342,6 +457,7 @@ int main() {
   for (int mode = 0; mode < 11; mode++) {
     for (int i = 0; i < 18; i++) colors_follow_the_formula(Mode(mode), Alpha(i % 3), Alpha(i / 3 % 3), i >= 9);
   }
+  for (bool is_shared : {false, true}) every_mix_of_options_is_obeyed(is_shared);
   refusals_change_nothing();
   overlap_gives_what_a_copy_would();
   overlap_is_refused_only_for_a_mask_or_a_bad_picture();
