@@ -9,7 +9,9 @@
 #include <cstdlib>
 #include <cstring>
 #include <limits>
+#include <map>
 #include <random>
+#include <set>
 #include <string>
 #include <thread>
 #include <vector>
@@ -291,7 +293,8 @@ void every_mix_of_options_is_obeyed(bool is_shared) {
 void refusals_change_nothing() {
   Bytes canvas(16, 7), layer(16, 255);
   const Image to = view(canvas, 2, 2), from = view(layer, 2, 2);
-  Options backward, unknown, short_mask;
+  Options backward, unknown, short_mask, null_mask;
+  null_mask.mask = Mask{nullptr, 4, 2, 2, 2};
   short_mask.mask = Mask{layer.data(), 3, 2, 2, 2};
   backward.area = Rect{2, 2, -2, -2};
   unknown.mode = static_cast<Mode>(99);
@@ -299,6 +302,8 @@ void refusals_change_nothing() {
   CHECK(blend(view(canvas, 2, 3), from).status == Status::bad_destination);
   CHECK(blend(Image{nullptr, 16, 2, 2, 8}, from).status == Status::bad_destination);
   CHECK(blend(to, view(layer, 3, 2)).status == Status::bad_source);
+  CHECK(blend(to, ConstImage{nullptr, 16, 2, 2, 8}).status == Status::bad_source);
+  CHECK(blend(to, from, null_mask).status == Status::bad_mask);
   CHECK(blend(to, from, short_mask).status == Status::bad_mask);
   CHECK(blend(to, from, backward).status == Status::negative_size);
   CHECK(blend(to, from, unknown).status == Status::bad_argument);
@@ -306,6 +311,92 @@ void refusals_change_nothing() {
 
   CHECK(blend(Image{}, from) && blend(to, ConstImage{}));
   CHECK(blend(to, from).changed == (Rect{0, 0, 2, 2}));
+}
+
+template <typename View>
+bool is_sound(const View &view, int pixel_size) {
+  if (view.width < 0 || view.height < 0 || view.stride < view.width * pixel_size) return false;
+  if (view.width == 0 || view.height == 0) return true;
+  return view.data && (view.height - 1) * view.stride + view.width * pixel_size <= std::int64_t(view.size);
+}
+
+// Both have to be in one block of memory, unless they're null.
+template <typename A, typename B>
+bool share_a_byte(const A &a, const B &b) {
+  return a.data && b.data && a.size && b.size && a.data < b.data + b.size && b.data < a.data + a.size;
+}
+
+// Returns every reason that the header's comments give for refusing this paste.
+std::set<Status> faults_of(const Paste &paste) {
+  const auto &[to, from, options] = paste;
+  const auto &mask = options.mask;
+  std::set<Status> faults;
+  if (!is_sound(to, 4)) faults.insert(Status::bad_destination);
+  if (!is_sound(from, 4)) faults.insert(Status::bad_source);
+  if (mask && !is_sound(*mask, 1)) faults.insert(Status::bad_mask);
+  for (const auto &rect : {options.area, options.clip}) {
+    if (rect && (rect->width < 0 || rect->height < 0)) faults.insert(Status::negative_size);
+  }
+  if (mask && (share_a_byte(*mask, to) || (share_a_byte(*mask, from) && share_a_byte(from, to)))) {
+    faults.insert(Status::mask_overlaps);
+  }
+  for (const Image &image : {to, from}) {
+    if (image.order > Order::abgr || image.alpha > Alpha::opaque) faults.insert(Status::bad_argument);
+  }
+  if (options.mode > Mode::subtract) faults.insert(Status::bad_argument);
+  return faults;
+}
+
+// Takes a picture or a mask to the edge of being valid, or just past it.
+template <typename View>
+void disturb(View &view) {
+  switch (below(7)) {
+    case 0: view.data = nullptr; break;
+    case 1: view.size -= view.size > 0; break;
+    case 2: view.stride--; break;
+    case 3: view.width = -below(2); break;
+    case 4: view.height = -below(2); break;
+    case 5: view.height = view.size = 0; break;
+    case 6: view.data = nullptr, view.width = 0; break;
+  }
+}
+
+void disturb(Paste &paste, Bytes &memory) {
+  Options &options = paste.options;
+  Image &image = below(2) ? paste.to : paste.from;
+  auto &rect = below(2) ? options.area : options.clip;
+  switch (below(10)) {
+    case 0: image.order = Order(below(2) ? 4 : 255); break;
+    case 1: image.alpha = Alpha(below(2) ? 3 : 255); break;
+    case 2: options.mode = Mode(below(2) ? 11 : 255); break;
+    case 3: if (rect) (below(2) ? rect->width : rect->height) = -below(2); break;
+    case 4: case 5: if (options.mask) disturb(*options.mask); break;
+    case 6: case 7: if (options.mask) options.mask->data = &memory[below(2) * room + below(2000)]; break;
+    default: disturb(image);
+  }
+}
+
+void a_call_is_refused_only_for_a_true_reason() {
+  Bytes memory(3 * room);
+  std::map<Status, int> seen;
+  for (int i = 0; i < 40000; i++) {
+    fill_with_noise(memory.data(), memory.size());
+    Paste paste = any_paste(memory, below(2));
+    for (int count = 1 + below(3); count > 0; count--) disturb(paste, memory);
+    const std::set<Status> faults = faults_of(paste);
+    if (faults.empty()) {
+      check_paste(memory, paste);
+      seen[Status::ok]++;
+      continue;
+    }
+
+    const Bytes before = memory;
+    const Result result = paste.run();
+    CHECK(!result && faults.count(result.status));
+    CHECK(memory == before && numbers_of(result.changed) == numbers_of(Rect{}));
+    seen[result.status]++;
+  }
+  for (int status = 0; status <= int(Status::bad_argument); status++) CHECK(seen[Status(status)] > 200);
 }
 
 // Two pictures of any strides, at any bytes of one block, which mostly overlap.
@@ -459,6 +550,7 @@ int main() {
   }
   for (bool is_shared : {false, true}) every_mix_of_options_is_obeyed(is_shared);
   refusals_change_nothing();
+  a_call_is_refused_only_for_a_true_reason();
   overlap_gives_what_a_copy_would();
   overlap_is_refused_only_for_a_mask_or_a_bad_picture();
   padding_is_neither_read_nor_written();
