@@ -79,7 +79,7 @@ rules.stet has their exact terms.
 ## What's only tested
 - **The colors.** `Recipe.blend`, its helpers and the product of mask and opacity are compared with
   the W3C's formulas in floating point, and each channel is within 0.51 of a level. The built library
-  is tried on every pair of alphas, in every mode and alpha convention, with and without AVX-512.
+  is tried on every pair of alphas, in every mode and alpha convention, with AVX-512, AVX2 and SSE.
 - **That padding isn't even read, or rewritten with the same value.** Tests put an inaccessible page
   next to each row.
 - **The C++ header,** which finds overlapping buffers, and refuses null pointers, unknown enum values

@@ -25,6 +25,9 @@ grep -q '^off a corner  *changed 60 x 76 at (0, 324)$' "$out/demo.txt"
 grep -q '^far away  *changed 0 x 0 at (0, 0)$' "$out/demo.txt"
 run bench
 
+# This runs the SSE code, which is all that a processor without AVX2 has.
+"$out/tests" --no-avx
+
 # A processor with AVX-512 would otherwise never run the code that most others do.
 build_library test-narrow --no-avx512
 run tests

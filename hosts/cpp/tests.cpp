@@ -542,7 +542,22 @@ void no_numbers_crash_it() {
 
 }  // namespace
 
-int main() {
+#ifdef __x86_64__
+// Stet's runtime calls this as the program loads, with a bit for each kind of instruction that the
+// processor has, and the vector code picks its version by those. It's in no header, but Stet has no
+// flag to leave out AVX2, as it has for AVX-512.
+extern "C" void layer_blend_stet_set_processor_level(std::uint64_t level);
+void do_without_avx() { layer_blend_stet_set_processor_level(0); }
+#else
+void do_without_avx() {}
+#endif
+
+int main(int argc, char **argv) {
+  if (argc > 1) {
+    CHECK(argc == 2 && std::string(argv[1]) == "--no-avx");
+    do_without_avx();
+  }
+
   every_option_reaches_the_library();
   a_mask_lies_where_it_is_put();
   for (int mode = 0; mode < 11; mode++) {
