@@ -68,6 +68,7 @@ rules.stet has their exact terms.
 
 - A call always ends, never panics and never allocates.
 - It's refused exactly when a layout is unsound or a size is negative, and then nothing changes.
+  The reason that it gives is a true one.
 - Each pixel that the request reaches is blended once, from the right source pixel and mask level.
   Every other byte keeps its value, including padding.
 - A fully transparent source pixel changes nothing.

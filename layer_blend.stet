@@ -3,7 +3,8 @@ import ./geometry { Layout, Rect }
 import ./overlap { blend_run_within }
 import ./plan { Mask, Plan, Refusal, Request }
 import ./rules {
-  Paste, address, has_pixel, holds, is_sound, is_transparent, is_valid, reaches, row_start,
+  Paste, address, has_pixel, holds, is_sound, is_transparent, is_true_reason, is_valid, reaches,
+  row_start,
 }
 import ./run { Span, blend_run, blended, is_blended, is_change, level_of, pixel_at }
 
@@ -36,6 +37,9 @@ export fn blend(edit destination: [u8], source: [u8], request: Request, mask: Ma
   claim never allocates
   claim terminates
   claim succeeds == is_valid(request, mask, destination.size, source.size)
+  claim if fails reason {
+    is_true_reason(reason, request, mask, destination.size, source.size)
+  }
 
   // A refused call changes nothing.
   claim if fails { destination == old destination }
@@ -95,6 +99,12 @@ export fn blend_within(
     == (0 <= destination_end <= memory.size
       and 0 <= source_end <= memory.size
       and is_valid(request, mask, destination_end, source_end))
+  claim if fails reason {
+    is_true_reason(reason, request, mask, destination_end, source_end)
+      or (reason is :bad_destination and not 0 <= destination_end <= memory.size)
+      or (reason is :bad_source and not 0 <= source_end <= memory.size)
+  }
+
   claim if fails { memory == old memory }
   claim if succeeds { paste.is_drawn(memory) }
   claim if succeeds { paste.is_contained(memory) }

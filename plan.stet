@@ -1,7 +1,7 @@
 // Checks a caller's request and clips it, before any pixel is touched.
 import ./geometry { Layout, Point, Rect }
 import ./pixel { Recipe }
-import ./rules { address, is_sound, is_valid, reaches, row_start }
+import ./rules { address, is_sound, is_true_reason, is_valid, reaches, row_start }
 
 // Asks for the source's pixels in `area` to be blended onto the destination, with the top left
 // corner of `area` at `to`. Any part of it may be off either picture. If there's a `clip`, only the
@@ -127,6 +127,10 @@ inline fn rows_from(layout: Layout, pixel_size: u8, x: Int, y: Int) -> Rows {
 pub fn Request.plan(self, destination_size: Size, source_size: Size, mask: Mask?) -> Plan?
     fails Refusal {
   claim succeeds == is_valid(self, mask, destination_size, source_size)
+  claim if fails reason {
+    is_true_reason(reason, self, mask, destination_size, source_size)
+  }
+
   claim if succeeds and result is some(plan) {
     plan.is_for(self, mask, destination_size, source_size)
   }

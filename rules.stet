@@ -2,7 +2,7 @@
 // are only for the claims in layer_blend.stet.
 import ./geometry { Layout, Rect }
 import ./pixel { Format }
-import ./plan { Mask, Request }
+import ./plan { Mask, Refusal, Request }
 import ./run { blended, pixel_at }
 
 pub spec fn has_pixel(layout: Layout, x: Int, y: Int) -> Bool {
@@ -42,6 +42,25 @@ pub spec fn is_valid(
     and is_sound(request.destination, 4, destination_size)
     and is_sound(request.source, 4, source_size)
 }
+
+// The argument that `reason` names is at fault, whether or not others are too.
+pub spec fn is_true_reason(
+  reason: Refusal,
+  request: Request,
+  mask: Mask?,
+  destination_size: Int,
+  source_size: Int,
+) -> Bool {
+  match reason {
+    :bad_destination => not is_sound(request.destination, 4, destination_size)
+    :bad_source => not is_sound(request.source, 4, source_size)
+    :bad_mask => mask is some(m) and not is_sound(m.layout, 1, m.bytes.size)
+    :negative_size =>
+      is_backward(request.area) or (request.clip is some(clip) and is_backward(clip))
+  }
+}
+
+spec fn is_backward(rect: Rect) -> Bool { rect.width < 0 or rect.height < 0 }
 
 // The request blends a source pixel onto the destination's pixel (x, y).
 pub spec fn reaches(request: Request, mask: Mask?, x: Int, y: Int) -> Bool {
