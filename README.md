@@ -72,6 +72,8 @@ rules.stet has their exact terms.
 - Each pixel that the request reaches is blended once, from the right source pixel and mask level.
   Every other byte keeps its value, including padding.
 - A fully transparent source pixel changes nothing.
+- An opaque picture's fourth byte keeps its value, and a premultiplied pixel that changes has no
+  color above its alpha.
 - If the pictures overlap, every pixel is blended from the source as it was before the call.
 - The returned rectangle holds every changed pixel, and has one on each of its four edges. If none
   changed, it's all zeros.

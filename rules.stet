@@ -1,5 +1,6 @@
 // What a call has to do, pixel by pixel, with no clipping and no order of work. These definitions
 // are only for the claims in layer_blend.stet.
+import ./colors { keeps_format }
 import ./geometry { Layout, Rect }
 import ./pixel { Format }
 import ./plan { Mask, Refusal, Request }
@@ -138,6 +139,14 @@ pub spec fn Paste.ignores_transparent(self, after: [u8]) -> Bool {
   every y in 0..@request.destination.height {
     every x in 0..@request.destination.width {
       if is_transparent(@request.recipe.source, @top(x, y)) { not @differs(after, x, y) }
+    }
+  }
+}
+
+pub spec fn Paste.keeps_formats(self, after: [u8]) -> Bool {
+  every y in 0..@request.destination.height {
+    every x in 0..@request.destination.width {
+      keeps_format(@request.recipe.destination, @pixel(@before, x, y), @pixel(after, x, y))
     }
   }
 }

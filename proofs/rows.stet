@@ -76,6 +76,7 @@ spec fn is_finished(paste: Paste, after: [u8], rect: Rect) -> Bool {
   paste.is_drawn(after)
     and paste.is_contained(after)
     and paste.ignores_transparent(after)
+    and paste.keeps_formats(after)
     and paste.is_smallest(rect, after)
 }
 
@@ -197,6 +198,26 @@ proof fn finishes(paste: Paste, plan: Plan, done: [Bool], now: [u8], rect: Rect)
   }
 
   prove paste.is_smallest(rect, now)
+  has_colors(paste, now)
+}
+
+// What's proved of `Recipe.blend` holds for each pixel that was drawn.
+proof fn has_colors(paste: Paste, now: [u8]) {
+  spec layout = paste.request.destination
+  spec recipe = paste.request.recipe
+
+  require paste.is_drawn(now)
+
+  claim paste.keeps_formats(now)
+
+  prove every y in 0..layout.height {
+    every x in 0..layout.width {
+      keeps_format(recipe.destination, paste.pixel(paste.before, x, y), paste.pixel(now, x, y))
+    }
+  } by {
+    spec coverage = coverage_of(paste.level(x, y), paste.request.opacity)
+    blend_keeps_format(recipe, paste.top(x, y), paste.pixel(paste.before, x, y), coverage)
+  }
 }
 
 spec fn is_right(paste: Paste, now: [u8], rect: Rect, x: Int, y: Int) -> Bool {
