@@ -74,6 +74,7 @@ rules.stet has their exact terms.
 - A fully transparent source pixel changes nothing.
 - An opaque picture's fourth byte keeps its value, and a premultiplied pixel that changes has no
   color above its alpha.
+- The channel orders make no difference to a blended pixel's color or alpha.
 - If the pictures overlap, every pixel is blended from the source as it was before the call.
 - The returned rectangle holds every changed pixel, and has one on each of its four edges. If none
   changed, it's all zeros.

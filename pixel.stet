@@ -125,6 +125,33 @@ pub fn Recipe.blend(self, top: u32, bottom: u32, coverage: Level) -> u32 {
   @destination.pack(red, green, blue, alpha, bottom)
 }
 
+// Storing either pixel in another order makes no difference to any channel of the result.
+pub proof fn order_makes_no_difference(
+  one: Recipe,
+  top: u32,
+  bottom: u32,
+  other: Recipe,
+  other_top: u32,
+  other_bottom: u32,
+  coverage: Level,
+) {
+  require one.mode == other.mode
+  require one.source.alpha == other.source.alpha, one.destination.alpha == other.destination.alpha
+  require channels_of(one.source.order, top) == channels_of(other.source.order, other_top)
+  require channels_of(one.destination.order, bottom)
+    == channels_of(other.destination.order, other_bottom)
+
+  claim channels_of(one.destination.order, one.blend(top, bottom, coverage))
+    == channels_of(other.destination.order, other.blend(other_top, other_bottom, coverage))
+
+  finds_channels(one.source.order, top)
+  finds_channels(one.destination.order, bottom)
+  finds_channels(other.source.order, other_top)
+  finds_channels(other.destination.order, other_bottom)
+  blends_channels(one, top, bottom, coverage)
+  blends_channels(other, other_top, other_bottom, coverage)
+}
+
 // Returns one blended channel, as the destination stores it. With no alpha, there's no color.
 fn Recipe.color(self, top: u32, bottom: u32, coverage: Level, from: Shift, to: Shift) -> u32 {
   weight = @weight(top, bottom, coverage)

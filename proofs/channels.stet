@@ -1,6 +1,15 @@
 // Why `Recipe.blend` finds each channel where its format says, and keeps that format.
 part of pixel
 
+proof fn finds_channels(order: Order, pixel: u32) {
+  claim channels_of(order, pixel) == Channels {
+    red: level_at(pixel, order.red),
+    green: level_at(pixel, order.green),
+    blue: level_at(pixel, order.blue),
+    alpha: level_at(pixel, order.alpha),
+  }
+}
+
 proof fn packs(format: Format, red: Level, green: Level, blue: Level, alpha: Level, was: u32) {
   claim channels_of(format.order, format.pack(red, green, blue, alpha, was)) == Channels {
     red,
