@@ -1,8 +1,9 @@
 // How a pixel is stored, and what blending does to one.
 import masks
-import ./colors { Channels, channels_of, keeps_format }
+import ./colors { Channels, channels_of, keeps_format, mix }
+import ./fraction { Fraction, restates }
 
-part block, proofs/channels, proofs/shortcuts
+part block, proofs/channels, proofs/modes, proofs/shortcuts
 
 // A channel's value, an alpha or a coverage, where 255 stands for 1.
 pub type Level = u32 where it <= 255
