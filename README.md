@@ -71,6 +71,9 @@ rules.stet has their exact terms.
   The reason that it gives is a true one.
 - Each pixel that the request reaches is blended once, from the right source pixel and mask level.
   Every other byte keeps its value, including padding.
+- Each color is within 0.51 of a level of what the W3C's formula gives in exact fractions, and each
+  alpha is the nearest level. That's for every mode, channel order, alpha convention, mask level and
+  opacity.
 - A fully transparent source pixel changes nothing.
 - An opaque picture's fourth byte keeps its value, and a premultiplied pixel that changes has no
   color above its alpha.
@@ -81,9 +84,8 @@ rules.stet has their exact terms.
 - The vector code gives the same bytes as the one-pixel function, `Recipe.blend`.
 
 ## What's only tested
-- **The colors.** `Recipe.blend`, its helpers and the product of mask and opacity are compared with
-  the W3C's formulas in floating point, and each channel is within 0.51 of a level. The built library
-  is tried on every pair of alphas, in every mode and alpha convention, with AVX-512, AVX2 and SSE.
+- **The machine code.** The built library is compared with the formulas in floating point, on every
+  pair of alphas, in every mode and alpha convention, with AVX-512, AVX2 and SSE.
 - **That padding isn't even read, or rewritten with the same value.** Tests put an inaccessible page
   next to each row.
 - **The C++ header,** which finds overlapping buffers, and refuses null pointers, unknown enum values

@@ -1,7 +1,7 @@
 // What blending has to do to one pixel. These definitions are only for claims. They call none of
 // the code that blends, and read no column of its tables, so that they can't share a slip with it.
 import ./fraction { Fraction, whole }
-import ./pixel { Format, Mode, Order }
+import ./pixel { Alpha, Format, Mode, Order, Recipe }
 
 pub spec data Channels { red: Int, green: Int, blue: Int, alpha: Int }
 
@@ -61,4 +61,83 @@ pub spec fn mix(mode: Mode, top: Fraction, bottom: Fraction) -> Fraction {
     :add => lesser(top.plus(bottom), whole(1))
     :subtract => greater(bottom.minus(top), whole(0))
   }
+}
+
+pub spec fn of_255(level: Int) -> Fraction { Fraction { numerator: level, denominator: 255 } }
+
+// Returns the level from 0 to 255 that's nearest to a value from 0 to 1.
+pub spec fn nearest_level(value: Fraction) -> Int {
+  (2 * 255 * value.numerator + value.denominator) / (2 * value.denominator)
+}
+
+// `value`, as a level, is less than 0.51 away from `level`.
+pub spec fn is_near(level: Int, value: Fraction) -> Bool {
+  100 * (level * value.denominator - 255 * value.numerator).abs() < 51 * value.denominator
+}
+
+pub spec fn alpha_of(format: Format, pixel: u32) -> Fraction {
+  of_255(if format.alpha is :opaque { 255 } else { channels_of(format.order, pixel).alpha })
+}
+
+// Returns the straight color that one of a pixel's channels stands for, given its stored level.
+pub spec fn color_of(format: Format, pixel: u32, level: Int) -> Fraction {
+  if format.alpha is not :premultiplied { return of_255(level) }
+  lesser(of_255(level).over(alpha_of(format, pixel)), whole(1))
+}
+
+// The alpha of the whole pixel, from the alphas of its two layers.
+pub spec fn composite_alpha(top: Fraction, bottom: Fraction) -> Fraction {
+  top.plus(bottom.times(whole(1).minus(top)))
+}
+
+// The W3C's premultiplied result, from the parts of the pixel that have only the top color, both
+// colors and only the bottom one.
+pub spec fn composite(
+  top_alpha: Fraction,
+  bottom_alpha: Fraction,
+  top: Fraction,
+  mixed: Fraction,
+  bottom: Fraction,
+) -> Fraction {
+  only_top = top_alpha.times(whole(1).minus(bottom_alpha))
+  both = top_alpha.times(bottom_alpha)
+  only_bottom = whole(1).minus(top_alpha).times(bottom_alpha)
+  only_top.times(top).plus(both.times(mixed)).plus(only_bottom.times(bottom))
+}
+
+// One source pixel over one destination pixel. `coverage` is the level that scales the first.
+pub spec data Layers { recipe: Recipe, top: u32, bottom: u32, coverage: Int }
+
+pub spec fn coverage_for(mask: Int, opacity: Int) -> Int {
+  nearest_level(of_255(mask).times(of_255(opacity)))
+}
+
+pub spec fn Layers.top_alpha(self) -> Fraction {
+  alpha_of(@recipe.source, @top).times(of_255(@coverage))
+}
+
+pub spec fn Layers.bottom_alpha(self) -> Fraction { alpha_of(@recipe.destination, @bottom) }
+pub spec fn Layers.alpha(self) -> Fraction { composite_alpha(@top_alpha(), @bottom_alpha()) }
+
+// Returns the exact value to store for a channel whose levels are `top` and `bottom`.
+pub spec fn Layers.color(self, top: Int, bottom: Int) -> Fraction {
+  opaque
+  upper = color_of(@recipe.source, @top, top)
+  lower = color_of(@recipe.destination, @bottom, bottom)
+  color = composite(@top_alpha(), @bottom_alpha(), upper, mix(@recipe.mode, upper, lower), lower)
+  if @recipe.destination.alpha is :premultiplied { color } else { color.over(@alpha()) }
+}
+
+// The pixel `after` is what the formula says that the layers should give.
+pub spec fn Layers.give(self, after: u32) -> Bool {
+  opaque
+  if @top_alpha().equals(0, 1) or nearest_level(@alpha()) == 0 { return after == @bottom }
+
+  Format { order, alpha } = @recipe.destination
+  top = channels_of(@recipe.source.order, @top)
+  (bottom, now) = (channels_of(order, @bottom), channels_of(order, after))
+  (alpha is :opaque or now.alpha == nearest_level(@alpha()))
+    and is_near(now.red, @color(top.red, bottom.red))
+    and is_near(now.green, @color(top.green, bottom.green))
+    and is_near(now.blue, @color(top.blue, bottom.blue))
 }

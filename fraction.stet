@@ -46,3 +46,8 @@ pub proof fn restates(value: Fraction, n: Int, d: Int, other_n: Int, other_d: In
   require value.equals(n, d), d > 0, n * other_d == other_n * d
   claim value.equals(other_n, other_d)
 }
+
+pub proof fn adds(a: Fraction, b: Fraction, a_n: Int, b_n: Int, d: Int) {
+  require a.equals(a_n, d), b.equals(b_n, d)
+  claim a.plus(b).equals(a_n + b_n, d)
+}

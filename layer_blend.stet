@@ -2,7 +2,7 @@
 import ./colors { keeps_format }
 import ./geometry { Layout, Rect }
 import ./overlap { blend_run_within }
-import ./pixel { blend_keeps_format, coverage_of }
+import ./pixel { blend_follows_formula, blend_keeps_format, coverage_of }
 import ./plan { Mask, Plan, Refusal, Request }
 import ./rules {
   Paste, address, has_pixel, holds, is_sound, is_transparent, is_true_reason, is_valid, reaches,
@@ -52,6 +52,7 @@ export fn blend(edit destination: [u8], source: [u8], request: Request, mask: Ma
   // No other byte changes, and so no padding does.
   claim if succeeds { paste.is_contained(destination) }
   claim if succeeds { paste.ignores_transparent(destination) }
+  claim if succeeds { paste.follows_formula(destination) }
   claim if succeeds { paste.keeps_formats(destination) }
   claim if succeeds { paste.is_smallest(result, destination) }
 
@@ -112,6 +113,7 @@ export fn blend_within(
   claim if succeeds { paste.is_drawn(memory) }
   claim if succeeds { paste.is_contained(memory) }
   claim if succeeds { paste.ignores_transparent(memory) }
+  claim if succeeds { paste.follows_formula(memory) }
   claim if succeeds { paste.keeps_formats(memory) }
   claim if succeeds { paste.is_smallest(result, memory) }
 

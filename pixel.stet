@@ -1,9 +1,12 @@
 // How a pixel is stored, and what blending does to one.
 import masks
-import ./colors { Channels, channels_of, keeps_format, mix }
-import ./fraction { Fraction, restates }
+import ./colors {
+  Channels, Layers, alpha_of, channels_of, color_of, composite, coverage_for, is_near, keeps_format,
+  mix, nearest_level, of_255,
+}
+import ./fraction { Fraction, adds, restates, whole }
 
-part block, proofs/channels, proofs/modes, proofs/shortcuts
+part block, proofs/channels, proofs/formula, proofs/modes, proofs/shortcuts
 
 // A channel's value, an alpha or a coverage, where 255 stands for 1.
 pub type Level = u32 where it <= 255
@@ -106,7 +109,11 @@ inline fn blended_amount(mode: Mode, top: Ink, bottom: Ink, coverage: Level) -> 
 }
 
 // Returns how much of a source pixel shows through a mask's level and an opacity.
-pub inline fn coverage_of(mask: Level, opacity: Level) -> Level { (mask * opacity + 127) / 255 }
+pub inline fn coverage_of(mask: Level, opacity: Level) -> Level {
+  claim result == coverage_for(mask, opacity)
+
+  (mask * opacity + 127) / 255
+}
 
 // What stays the same for every pixel of one call.
 pub data Recipe { source: Format, destination: Format, mode: Mode }

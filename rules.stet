@@ -1,6 +1,6 @@
 // What a call has to do, pixel by pixel, with no clipping and no order of work. These definitions
 // are only for the claims in layer_blend.stet.
-import ./colors { keeps_format }
+import ./colors { Layers, coverage_for, keeps_format }
 import ./geometry { Layout, Rect }
 import ./pixel { Format }
 import ./plan { Mask, Refusal, Request }
@@ -140,6 +140,25 @@ pub spec fn Paste.ignores_transparent(self, after: [u8]) -> Bool {
     every x in 0..@request.destination.width {
       if is_transparent(@request.recipe.source, @top(x, y)) { not @differs(after, x, y) }
     }
+  }
+}
+
+// Where the request reaches (x, y), `pixel` is what the formula gives there. Unlike `wanted`, this
+// doesn't rest on any of the code that blends.
+pub spec fn Paste.gives(self, x: Int, y: Int, pixel: u32) -> Bool {
+  layers = Layers {
+    recipe: @request.recipe,
+    top: @top(x, y),
+    bottom: @pixel(@before, x, y),
+    coverage: coverage_for(@level(x, y), @request.opacity),
+  }
+
+  not reaches(@request, @mask, x, y) or layers.give(pixel)
+}
+
+pub spec fn Paste.follows_formula(self, after: [u8]) -> Bool {
+  every y in 0..@request.destination.height {
+    every x in 0..@request.destination.width { @gives(x, y, @pixel(after, x, y)) }
   }
 }
 

@@ -46,7 +46,7 @@ spec fn exact_mix(mode: Mode, top: Ink, bottom: Ink) -> Int {
 // Any color will do for an ink with no alpha.
 spec fn Ink.has_color(self, color: Fraction) -> Bool { color.equals(@amount, 255 * @alpha) }
 
-pub proof fn mixes(mode: Mode, top: Ink, bottom: Ink, upper: Fraction, lower: Fraction) {
+proof fn mixes(mode: Mode, top: Ink, bottom: Ink, upper: Fraction, lower: Fraction) {
   require top.has_color(upper), bottom.has_color(lower)
   claim mix(mode, upper, lower)
     .equals(exact_mix(mode, top, bottom), 65_025 * top.alpha * bottom.alpha)

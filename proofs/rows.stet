@@ -76,6 +76,7 @@ spec fn is_finished(paste: Paste, after: [u8], rect: Rect) -> Bool {
   paste.is_drawn(after)
     and paste.is_contained(after)
     and paste.ignores_transparent(after)
+    and paste.follows_formula(after)
     and paste.keeps_formats(after)
     and paste.is_smallest(rect, after)
 }
@@ -208,14 +209,20 @@ proof fn has_colors(paste: Paste, now: [u8]) {
 
   require paste.is_drawn(now)
 
-  claim paste.keeps_formats(now)
+  claim paste.follows_formula(now) and paste.keeps_formats(now)
 
   prove every y in 0..layout.height {
     every x in 0..layout.width {
-      keeps_format(recipe.destination, paste.pixel(paste.before, x, y), paste.pixel(now, x, y))
+      paste.gives(x, y, paste.pixel(now, x, y))
+        and keeps_format(
+          recipe.destination,
+          paste.pixel(paste.before, x, y),
+          paste.pixel(now, x, y),
+        )
     }
   } by {
     spec coverage = coverage_of(paste.level(x, y), paste.request.opacity)
+    blend_follows_formula(recipe, paste.top(x, y), paste.pixel(paste.before, x, y), coverage)
     blend_keeps_format(recipe, paste.top(x, y), paste.pixel(paste.before, x, y), coverage)
   }
 }

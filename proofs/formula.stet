@@ -1,0 +1,150 @@
+// Why `Recipe.blend`, in 32-bit integers, gives what the W3C's formula does in exact fractions.
+part of pixel
+
+proof fn reads_ink(format: Format, pixel: u32, shift: Shift) {
+  claim alpha_of(format, pixel) == of_255(format.alpha_of(pixel))
+  claim format.ink_of(pixel, shift).has_color(color_of(format, pixel, level_at(pixel, shift)))
+
+  finds_channels(format.order, pixel)
+}
+
+// What `blended_amount` would give if `mixed` dropped no remainder, out of 255⁵.
+spec fn exact_amount(mode: Mode, top: Ink, bottom: Ink, coverage: Level) -> Int {
+  255 * top.amount * (255 - bottom.alpha) * coverage
+    + exact_mix(mode, top, bottom) * coverage
+    + 255 * bottom.amount * (65_025 - top.alpha * coverage)
+}
+
+const fifth_power = 255 * 255 * 255 * 255 * 255
+
+proof fn composites(
+  mode: Mode,
+  top: Ink,
+  bottom: Ink,
+  coverage: Level,
+  upper: Fraction,
+  lower: Fraction,
+) {
+  spec a = of_255(top.alpha).times(of_255(coverage))
+  spec b = of_255(bottom.alpha)
+  spec both = mix(mode, upper, lower)
+
+  require top.has_color(upper), bottom.has_color(lower)
+
+  claim composite(a, b, upper, both, lower)
+    .equals(exact_amount(mode, top, bottom, coverage), fifth_power)
+
+  mixes(mode, top, bottom, upper, lower)
+  spec first = a.times(whole(1).minus(b)).times(upper)
+  spec second = a.times(b).times(both)
+  spec third = whole(1).minus(a).times(b).times(lower)
+  spec x = 255 * top.amount * (255 - bottom.alpha) * coverage
+  spec y = exact_mix(mode, top, bottom) * coverage
+  spec z = 255 * bottom.amount * (65_025 - top.alpha * coverage)
+  prove first.equals(x, fifth_power)
+  prove second.equals(y, fifth_power)
+  prove third.equals(z, fifth_power)
+  adds(first, second, x, y, fifth_power)
+  adds(first.plus(second), third, x + y, z, fifth_power)
+}
+
+// The remainder that `mixed` drops is under a hundredth of a level, however faint the pixel is.
+proof fn amount_is_near(mode: Mode, top: Ink, bottom: Ink, coverage: Level) {
+  spec weight = blended_alpha(top.alpha, bottom.alpha, coverage)
+  spec error =
+    255 * blended_amount(mode, top, bottom, coverage) - exact_amount(mode, top, bottom, coverage)
+
+  require weight > 0
+
+  claim 100 * error.abs() < 255 * weight
+
+  spec dropped = 255 * mixed(mode, top, bottom) - exact_mix(mode, top, bottom)
+  prove error == dropped * coverage
+  prove if bottom.alpha > 0 { weight >= 65_025 and error.abs() <= 510 * 255 }
+}
+
+// Rounding adds up to half a level to that.
+proof fn rounds(value: Fraction, exact: Int, amount: Int, divisor: Int) {
+  require amount >= 0, divisor > 0, 100 * (255 * amount - exact).abs() < 255 * divisor
+  require value.equals(exact, 65_025 * divisor)
+  claim is_near((amount + divisor / 2) / divisor, value)
+
+  spec level = (amount + divisor / 2) / divisor
+  prove 2 * (level * divisor - amount).abs() <= divisor
+  spec gap = 255 * level * divisor - exact
+  prove 100 * gap.abs() < 51 * 255 * divisor
+  spec error = level * value.denominator - 255 * value.numerator
+  prove 255 * divisor * error == gap * value.denominator
+  scaling_keeps_order(100 * gap.abs(), 51 * 255 * divisor, value.denominator)
+  scaling_keeps_order(100 * error.abs(), 51 * value.denominator, 255 * divisor)
+}
+
+proof fn finds_alpha(recipe: Recipe, top: u32, bottom: u32, coverage: Level) {
+  spec layers = Layers { recipe, top, bottom, coverage }
+  claim layers.top_alpha().equals(0, 1) == (recipe.source.alpha_of(top) == 0 or coverage == 0)
+  claim layers.alpha().equals(recipe.weight(top, bottom, coverage), 16_581_375)
+  claim nearest_level(layers.alpha()) == recipe.new_alpha(top, bottom, coverage)
+
+  reads_ink(recipe.source, top, 0)
+  reads_ink(recipe.destination, bottom, 0)
+}
+
+proof fn divides(color: Fraction, alpha: Fraction, exact: Int, weight: Int) {
+  require color.equals(exact, fifth_power), alpha.equals(weight, 16_581_375), weight > 0
+  claim color.over(alpha).equals(exact, 65_025 * weight)
+}
+
+proof fn color_is_near(
+  recipe: Recipe,
+  top: u32,
+  bottom: u32,
+  coverage: Level,
+  from: Shift,
+  to: Shift,
+) {
+  spec layers = Layers { recipe, top, bottom, coverage }
+  spec value = layers.color(level_at(top, from), level_at(bottom, to))
+  spec weight = recipe.weight(top, bottom, coverage)
+
+  require weight > 0
+
+  claim is_near(recipe.color(top, bottom, coverage, from, to), value)
+
+  spec upper = color_of(recipe.source, top, level_at(top, from))
+  spec lower = color_of(recipe.destination, bottom, level_at(bottom, to))
+  spec top_ink = recipe.source.ink_of(top, from)
+  spec bottom_ink = recipe.destination.ink_of(bottom, to)
+  spec exact = exact_amount(recipe.mode, top_ink, bottom_ink, coverage)
+  spec color = composite(
+    layers.top_alpha(),
+    layers.bottom_alpha(),
+    upper,
+    mix(recipe.mode, upper, lower),
+    lower,
+  )
+  spec divisor = if recipe.destination.alpha is :premultiplied { 16_581_375 } else { weight }
+  reads_ink(recipe.source, top, from)
+  reads_ink(recipe.destination, bottom, to)
+  composites(recipe.mode, top_ink, bottom_ink, coverage, upper, lower)
+  finds_alpha(recipe, top, bottom, coverage)
+  divides(color, layers.alpha(), exact, weight)
+  amount_is_near(recipe.mode, top_ink, bottom_ink, coverage)
+  unfold layers.color(level_at(top, from), level_at(bottom, to))
+  rounds(value, exact, blended_amount(recipe.mode, top_ink, bottom_ink, coverage), divisor)
+}
+
+pub proof fn blend_follows_formula(recipe: Recipe, top: u32, bottom: u32, coverage: Level) {
+  claim Layers { recipe, top, bottom, coverage }.give(recipe.blend(top, bottom, coverage))
+
+  spec from = recipe.source.order
+  spec to = recipe.destination.order
+  finds_channels(from, top)
+  finds_channels(to, bottom)
+  finds_alpha(recipe, top, bottom, coverage)
+  blends_channels(recipe, top, bottom, coverage)
+  if recipe.weight(top, bottom, coverage) > 0 {
+    color_is_near(recipe, top, bottom, coverage, from.red, to.red)
+    color_is_near(recipe, top, bottom, coverage, from.green, to.green)
+    color_is_near(recipe, top, bottom, coverage, from.blue, to.blue)
+  }
+}
