@@ -103,6 +103,21 @@ void every_option_reaches_the_library() {
   CHECK(window == expected);
 }
 
+void the_defaults_are_a_plain_paste() {
+  Bytes canvas = {0, 0, 0, 255, 200, 200, 200, 255}, layer = {255, 102, 51, 255, 255, 102, 51, 255};
+  CHECK(blend(view(canvas, 2, 1), view(layer, 2, 1)));
+  CHECK(canvas == layer);
+}
+
+void rectangles_compare_by_every_number() {
+  const Rect rect = {1, 2, 3, 4};
+  CHECK(rect == rect && !rect.empty());
+  for (const Rect &other : {Rect{0, 2, 3, 4}, Rect{1, 0, 3, 4}, Rect{1, 2, 0, 4}, Rect{1, 2, 3, 0}}) {
+    CHECK(!(rect == other));
+    CHECK(other.empty() == (other.width * other.height == 0));
+  }
+}
+
 void a_mask_lies_where_it_is_put() {
   Bytes canvas(3 * 2 * 4, 0), layer(3 * 2 * 4, 255), levels = {0, 80, 99, 0, 0};
   Options options;
@@ -559,6 +574,8 @@ int main(int argc, char **argv) {
   }
 
   every_option_reaches_the_library();
+  the_defaults_are_a_plain_paste();
+  rectangles_compare_by_every_number();
   a_mask_lies_where_it_is_put();
   for (int mode = 0; mode < 11; mode++) {
     for (int i = 0; i < 18; i++) colors_follow_the_formula(Mode(mode), Alpha(i % 3), Alpha(i / 3 % 3), i >= 9);
