@@ -11,10 +11,10 @@ pub data Layout { width: Int, height: Int, stride: Int, offset: Int = 0 }
 
 // Returns whether the rows are clear of each other, and all inside a buffer of `size` bytes.
 pub fn Layout.fits(self, pixel_size: u8, size: Size) -> Bool {
-  if @width < 0 or @height < 0 or @offset < 0 { return false }
+  if @width < 0 or @height < 0 or @stride < 0 or @offset < 0 { return false }
+  if @width == 0 or @height == 0 { return true }
   row_size = i128(@width) * i128(pixel_size)
   if @stride < row_size { return false }
-  if @width == 0 or @height == 0 { return true }
   i128(@offset) + i128(@height - 1) * i128(@stride) + row_size <= size
 }
 

@@ -13,7 +13,7 @@ test "rows can't overlap or run upward" {
 
 test "an empty picture needs no bytes" {
   expect Layout { width: 0, height: most, stride: most }.fits(4, 0)
-  expect Layout { width: 9, height: 0, stride: 36 }.fits(4, 0)
+  expect Layout { width: 9, height: 0, stride: each(36, 35, 0) }.fits(4, 0)
 }
 
 test "negative numbers don't fit, and nor do those whose product would wrap around" {
@@ -21,6 +21,7 @@ test "negative numbers don't fit, and nor do those whose product would wrap arou
     Layout { width: -1, height: 1, stride: 4 },
     Layout { width: 1, height: -1, stride: 4 },
     Layout { width: 1, height: 1, stride: 4, offset: -1 },
+    Layout { width: 0, height: 0, stride: -1 },
     Layout { width: 1 << 62, height: 1, stride: 4 },
     Layout { width: 1, height: (1 << 32) + 1, stride: 1 << 32 },
     Layout { width: 1, height: most, stride: most, offset: most },

@@ -26,8 +26,9 @@ pub spec fn holds(rect: Rect, x: Int, y: Int) -> Bool {
 // The rows don't overlap, and the last pixel is within `size` bytes.
 pub spec fn is_sound(layout: Layout, pixel_size: Int, size: Int) -> Bool {
   Layout { width, height, stride, offset } = layout
-  if width < 0 or height < 0 or offset < 0 or stride < width * pixel_size { return false }
-  width == 0 or height == 0 or offset + (height - 1) * stride + width * pixel_size <= size
+  if width < 0 or height < 0 or stride < 0 or offset < 0 { return false }
+  if width == 0 or height == 0 { return true }
+  stride >= width * pixel_size and offset + (height - 1) * stride + width * pixel_size <= size
 }
 
 pub spec fn is_valid(

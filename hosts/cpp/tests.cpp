@@ -325,13 +325,15 @@ void refusals_change_nothing() {
   CHECK(canvas == Bytes(16, 7));
 
   CHECK(blend(Image{}, from) && blend(to, ConstImage{}));
+  CHECK(blend(Image{nullptr, 0, 9, 0, 0}, from) && blend(to, ConstImage{nullptr, 0, 9, 0, 0}));
   CHECK(blend(to, from).changed == (Rect{0, 0, 2, 2}));
 }
 
 template <typename View>
 bool is_sound(const View &view, int pixel_size) {
-  if (view.width < 0 || view.height < 0 || view.stride < view.width * pixel_size) return false;
+  if (view.width < 0 || view.height < 0 || view.stride < 0) return false;
   if (view.width == 0 || view.height == 0) return true;
+  if (view.stride < view.width * pixel_size) return false;
   return view.data && (view.height - 1) * view.stride + view.width * pixel_size <= std::int64_t(view.size);
 }
 
