@@ -62,8 +62,10 @@ export fn blend(edit destination: [u8], source: [u8], request: Request, mask: Ma
   var changed = nothing
   spec var done = range_list(0, plan.height).map(_ => false)
   for row in 0..plan.height {
-    // The rows above this one are done, and `changed` fits them.
+    // `changed` fits the rows that are done.
     invariant is_under_way(paste, plan, done, destination, changed)
+
+    // Those are the rows above this one.
     invariant done.size == plan.height and every r in 0..plan.height { done[r] == (r < row) }
 
     spec was = destination

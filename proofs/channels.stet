@@ -57,9 +57,6 @@ proof fn blends_channels(recipe: Recipe, top: u32, bottom: u32, coverage: Level)
   claim channels_of(to, recipe.blend(top, bottom, coverage))
     == recipe.new_channels(top, bottom, coverage)
 
-  color_fits(recipe, top, bottom, coverage, from.red, to.red)
-  color_fits(recipe, top, bottom, coverage, from.green, to.green)
-  color_fits(recipe, top, bottom, coverage, from.blue, to.blue)
   packs(
     recipe.destination,
     recipe.color(top, bottom, coverage, from.red, to.red),
@@ -76,6 +73,8 @@ pub proof fn blend_keeps_format(recipe: Recipe, top: u32, bottom: u32, coverage:
   spec from = recipe.source.order
   spec to = recipe.destination.order
   blends_channels(recipe, top, bottom, coverage)
+
+  // Rounding a color and its alpha separately can't lift the color above the alpha.
   color_fits(recipe, top, bottom, coverage, from.red, to.red)
   color_fits(recipe, top, bottom, coverage, from.green, to.green)
   color_fits(recipe, top, bottom, coverage, from.blue, to.blue)

@@ -4,8 +4,6 @@ part of pixel
 proof fn reads_ink(format: Format, pixel: u32, shift: Shift) {
   claim alpha_of(format, pixel) == of_255(format.alpha_of(pixel))
   claim format.ink_of(pixel, shift).has_color(color_of(format, pixel, level_at(pixel, shift)))
-
-  finds_channels(format.order, pixel)
 }
 
 // What `blended_amount` would give if `mixed` dropped no remainder, out of 255⁵.
@@ -41,11 +39,12 @@ proof fn composites(
   spec x = 255 * top.amount * (255 - bottom.alpha) * coverage
   spec y = exact_mix(mode, top, bottom) * coverage
   spec z = 255 * bottom.amount * (65_025 - top.alpha * coverage)
+
+  // In each of the three parts, a layer's alpha cancels the one that its color was divided by.
   prove first.equals(x, fifth_power)
   prove second.equals(y, fifth_power)
   prove third.equals(z, fifth_power)
   adds(first, second, x, y, fifth_power)
-  adds(first.plus(second), third, x + y, z, fifth_power)
 }
 
 // The remainder that `mixed` drops is under a hundredth of a level, however faint the pixel is.
@@ -58,8 +57,7 @@ proof fn amount_is_near(mode: Mode, top: Ink, bottom: Ink, coverage: Level) {
 
   claim 100 * error.abs() < 255 * weight
 
-  spec dropped = 255 * mixed(mode, top, bottom) - exact_mix(mode, top, bottom)
-  prove error == dropped * coverage
+  // There's only a remainder if the bottom pixel has some alpha, and then the weight is large.
   prove if bottom.alpha > 0 { weight >= 65_025 and error.abs() <= 510 * 255 }
 }
 
@@ -70,13 +68,11 @@ proof fn rounds(value: Fraction, exact: Int, amount: Int, divisor: Int) {
   claim is_near((amount + divisor / 2) / divisor, value)
 
   spec level = (amount + divisor / 2) / divisor
-  prove 2 * (level * divisor - amount).abs() <= divisor
   spec gap = 255 * level * divisor - exact
+
+  // This is the claim, over the integers' denominator in place of the fraction's.
   prove 100 * gap.abs() < 51 * 255 * divisor
-  spec error = level * value.denominator - 255 * value.numerator
-  prove 255 * divisor * error == gap * value.denominator
   scaling_keeps_order(100 * gap.abs(), 51 * 255 * divisor, value.denominator)
-  scaling_keeps_order(100 * error.abs(), 51 * value.denominator, 255 * divisor)
 }
 
 proof fn finds_alpha(recipe: Recipe, top: u32, bottom: u32, coverage: Level) {
@@ -84,9 +80,6 @@ proof fn finds_alpha(recipe: Recipe, top: u32, bottom: u32, coverage: Level) {
   claim layers.top_alpha().equals(0, 1) == (recipe.source.alpha_of(top) == 0 or coverage == 0)
   claim layers.alpha().equals(recipe.weight(top, bottom, coverage), 16_581_375)
   claim nearest_level(layers.alpha()) == recipe.new_alpha(top, bottom, coverage)
-
-  reads_ink(recipe.source, top, 0)
-  reads_ink(recipe.destination, bottom, 0)
 }
 
 proof fn divides(color: Fraction, alpha: Fraction, exact: Int, weight: Int) {
@@ -123,13 +116,14 @@ proof fn color_is_near(
     lower,
   )
   spec divisor = if recipe.destination.alpha is :premultiplied { 16_581_375 } else { weight }
+
+  // Both inks stand for the straight colors that the formula takes.
   reads_ink(recipe.source, top, from)
   reads_ink(recipe.destination, bottom, to)
   composites(recipe.mode, top_ink, bottom_ink, coverage, upper, lower)
   finds_alpha(recipe, top, bottom, coverage)
   divides(color, layers.alpha(), exact, weight)
   amount_is_near(recipe.mode, top_ink, bottom_ink, coverage)
-  unfold layers.color(level_at(top, from), level_at(bottom, to))
   rounds(value, exact, blended_amount(recipe.mode, top_ink, bottom_ink, coverage), divisor)
 }
 

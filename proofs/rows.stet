@@ -146,15 +146,10 @@ proof fn advances(
 
   unfold is_under_way(paste, plan, done, was, rect)
   spec larger = grown(rect, span, plan.x, y)
-  prove every i in to..to + size { was[i] == paste.before[i] }
   prove every x in plan.x..plan.x + plan.width {
     pixel_at(was[to..to + size], 4 * (x - plan.x)) == paste.pixel(paste.before, x, y)
       and pixel_at(now[to..to + size], 4 * (x - plan.x)) == paste.pixel(now, x, y)
       and pixel_at(paste.source[from..from + size], 4 * (x - plan.x)) == paste.top(x, y)
-  }
-
-  prove every x in plan.x..plan.x + plan.width { paste.pixel(now, x, y) == paste.wanted(x, y) } by {
-    prove level_of(levels, x - plan.x) == paste.level(x, y)
   }
 
   prove is_row_done(paste, plan, row, now, larger)
@@ -162,7 +157,6 @@ proof fn advances(
   prove every r in 0..done.size {
     if done[r] { is_row_done(paste, plan, r, now, larger) }
   } by {
-    prove is_row_done(paste, plan, r, was, rect)
     prove every x in plan.x..plan.x + plan.width {
       paste.pixel(now, x, plan.y + r) == paste.pixel(was, x, plan.y + r)
     }
