@@ -56,40 +56,57 @@ The demo draws every mode, a mask, a paste off the canvas and a window over itse
 | Overlap | The source and the destination may overlap in any way, even with different strides. |
 
 A call is refused, with nothing changed, if a picture or the mask doesn't fit its buffer or has a
-stride shorter than its rows, if a width or a height is negative, if an enum has no such value, or if
-the mask's buffer overlaps the destination's (or that of a source that overlaps the destination).
+stride shorter than its rows, if a width, a height or a stride is negative, if an enum has no such
+value, or if the mask's buffer overlaps the destination's (or that of a source that overlaps the
+destination).
 
 **Each `size` has to be true,** since nothing can check it. Threads may call at the same time, as long
 as none of them changes a buffer that another is using.
 
 ## What's proved
 These hold for every input to the two functions in layer_blend.stet, which the C++ header calls.
-rules.stet has their exact terms.
+rules.stet and colors.stet have their exact terms.
 
 - A call always ends, never panics and never allocates.
 - It's refused exactly when a layout is unsound or a size is negative, and then nothing changes.
-  The reason that it gives is a true one.
+  The reason that it gives is a true one. If there are several, it may be any of them.
 - Each pixel that the request reaches is blended once, from the right source pixel and mask level.
   Every other byte keeps its value, including padding.
 - Each color is within 0.51 of a level of what the W3C's formula gives in exact fractions, and each
-  alpha is the nearest level. That's for every mode, channel order, alpha convention, mask level and
-  opacity.
+  new alpha is the nearest level. That's for every mode, channel order and alpha convention. The
+  formula includes the cases that NOTES.md decides: the mask's level times the opacity is rounded to
+  the nearest level first, and a pixel whose alpha would round to 0 keeps its bytes.
 - A fully transparent source pixel changes nothing.
 - An opaque picture's fourth byte keeps its value, and a premultiplied pixel that changes has no
   color above its alpha.
-- The channel orders make no difference to a blended pixel's color or alpha.
+- The channel orders make no difference at all to a blended pixel's color or alpha
+  (`order_makes_no_difference`, in pixel.stet).
 - If the pictures overlap, every pixel is blended from the source as it was before the call.
 - The returned rectangle holds every changed pixel, and has one on each of its four edges. If none
   changed, it's all zeros.
 - The vector code gives the same bytes as the one-pixel function, `Recipe.blend`.
 
+The proofs stop at those two functions, and are about their Stet source. They take for granted that
+each buffer has the size that's given, that no other thread changes it, and that the edited buffer
+overlaps no other argument.
+
 ## What's only tested
+- **The C++ header,** which every caller goes through. Random pastes, with every mix of options and
+  with and without overlap, are compared with a model that works a pixel at a time. Others have bad
+  arguments, and have to be refused for a true reason, with nothing changed.
+- **The checks that are made at run time,** before a proved function starts. On every call, the
+  header finds overlapping buffers, refuses an overlapping mask, and gives a null pointer a size of
+  0. The C entry point that Stet generates refuses unknown enum values.
 - **The machine code.** The built library is compared with the formulas in floating point, on every
-  pair of alphas, in every mode and alpha convention, with AVX-512, AVX2 and SSE.
+  pair of alphas, in every mode and alpha convention. On x86-64 its vector code has three versions,
+  for AVX-512, AVX2 and SSE4, and all of the C++ tests run on each one that the machine can run. The
+  SSE version is forced, on a newer processor. No other kind of processor has been tried, and no
+  compiler but gcc.
+- **That colors.stet has the W3C's formulas.** The code that's proved to follow it also agrees with
+  two other statements of them, and with examples that were worked out by hand.
 - **That padding isn't even read, or rewritten with the same value.** Tests put an inaccessible page
   next to each row.
-- **The C++ header,** which finds overlapping buffers, and refuses null pointers, unknown enum values
-  and overlapping masks.
+- **Calls from several threads** that share a source.
 
 test/hosts.sh runs the C++ tests, the demo and the benchmark.
 
