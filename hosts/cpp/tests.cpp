@@ -13,6 +13,7 @@
 #include <random>
 #include <set>
 #include <string>
+#include <string_view>
 #include <thread>
 #include <vector>
 
@@ -116,6 +117,7 @@ void rectangles_compare_by_every_number() {
     CHECK(!(rect == other));
     CHECK(other.empty() == (other.width * other.height == 0));
   }
+  CHECK((Rect{1, 2, -3, 4}).empty() && (Rect{1, 2, 3, -4}).empty());
 }
 
 void a_mask_lies_where_it_is_put() {
@@ -144,10 +146,18 @@ double mix(Mode mode, double top, double bottom) {
   std::abort();
 }
 
-std::size_t position(const Image &image, char channel) {
-  static const std::string names[] = {"rgba", "bgra", "argb", "abgr"};
-  return names[int(image.order)].find(channel);
+// This goes by the names that a caller writes, and not by the library's numbers for them.
+std::string_view name_of(Order order) {
+  switch (order) {
+    case Order::rgba: return "rgba";
+    case Order::bgra: return "bgra";
+    case Order::argb: return "argb";
+    case Order::abgr: return "abgr";
+  }
+  std::abort();
 }
+
+std::size_t position(const Image &image, char channel) { return name_of(image.order).find(channel); }
 
 // Returns a channel's straight value, from 0 to 1.
 double channel_of(const Image &image, const std::uint8_t *pixel, char channel) {
