@@ -21,6 +21,7 @@
 
 using namespace layer_blend;
 using Bytes = std::vector<std::uint8_t>;
+using Wide = __int128;  // No sum or product of two of a caller's numbers overflows this.
 
 #define CHECK(condition)                                                      \
   do {                                                                        \
@@ -261,8 +262,8 @@ Paste any_paste(Bytes &memory, bool is_shared) {
   return {any_image(&memory[0]), any_image(&memory[is_shared ? 0 : room]), any_options(&memory[2 * room])};
 }
 
-bool holds(const Rect &rect, std::int64_t x, std::int64_t y) {
-  return rect.x <= x && x < rect.x + rect.width && rect.y <= y && y < rect.y + rect.height;
+bool holds(const Rect &rect, Wide x, Wide y) {
+  return rect.x <= x && x - rect.x < rect.width && rect.y <= y && y - rect.y < rect.height;
 }
 
 // Makes a valid paste whose buffers are all in `memory`, and checks every byte of that and the
@@ -278,10 +279,10 @@ bool check_paste(Bytes &memory, const Paste &paste) {
   Bytes expected = before;
   std::int64_t left = most, top = most, right = 0, bottom = 0;
   const Rect all = {0, 0, from.width, from.height}, area = options.area.value_or(all);
-  for (std::int64_t y = 0; y < to.height; y++) {
+  for (std::int64_t y = 0; to.width > 0 && y < to.height; y++) {
     for (std::int64_t x = 0; x < to.width; x++) {
-      const Point source = {x - options.to.x + area.x, y - options.to.y + area.y};
-      if (!holds(area, source.x, source.y) || !holds(all, source.x, source.y)) continue;
+      const Wide source_x = Wide(x) - options.to.x + area.x, source_y = Wide(y) - options.to.y + area.y;
+      if (!holds(area, source_x, source_y) || !holds(all, source_x, source_y)) continue;
       if (options.clip && !holds(*options.clip, x, y)) continue;
       std::uint8_t level = 255;
       if (const auto &mask = options.mask) {
@@ -290,7 +291,7 @@ bool check_paste(Bytes &memory, const Paste &paste) {
       }
 
       const std::uint8_t *pixel = to.data + y * to.stride + 4 * x;
-      check_pixel(to, from, options, level, was(from.data + source.y * from.stride + 4 * source.x), was(pixel), pixel);
+      check_pixel(to, from, options, level, was(from.data + source_y * from.stride + 4 * source_x), was(pixel), pixel);
       std::copy_n(pixel, 4, &expected[pixel - memory.data()]);
       if (std::equal(pixel, pixel + 4, was(pixel))) continue;
       left = std::min(left, x), right = std::max(right, x + 1);
@@ -343,8 +344,9 @@ template <typename View>
 bool is_sound(const View &view, int pixel_size) {
   if (view.width < 0 || view.height < 0 || view.stride < 0) return false;
   if (view.width == 0 || view.height == 0) return true;
-  if (view.stride < view.width * pixel_size) return false;
-  return view.data && (view.height - 1) * view.stride + view.width * pixel_size <= std::int64_t(view.size);
+  const Wide row_size = Wide(view.width) * pixel_size;
+  if (view.stride < row_size) return false;
+  return view.data && Wide(view.height - 1) * view.stride + row_size <= std::int64_t(view.size);
 }
 
 // Both have to be in one block of memory, unless they're null.
@@ -372,6 +374,22 @@ std::set<Status> faults_of(const Paste &paste) {
   }
   if (options.mode > Mode::subtract) faults.insert(Status::bad_argument);
   return faults;
+}
+
+// Makes any paste whose buffers are in `memory`. It has to be drawn if it's valid, and otherwise
+// refused for a true reason.
+Status check_call(Bytes &memory, const Paste &paste) {
+  const std::set<Status> faults = faults_of(paste);
+  if (faults.empty()) {
+    check_paste(memory, paste);
+    return Status::ok;
+  }
+
+  const Bytes before = memory;
+  const Result result = paste.run();
+  CHECK(!result && faults.count(result.status));
+  CHECK(memory == before && numbers_of(result.changed) == numbers_of(Rect{}));
+  return result.status;
 }
 
 // Takes a picture or a mask to the edge of being valid, or just past it.
@@ -410,20 +428,48 @@ void a_call_is_refused_only_for_a_true_reason() {
     fill_with_noise(memory.data(), memory.size());
     Paste paste = any_paste(memory, below(2));
     for (int count = 1 + below(3); count > 0; count--) disturb(paste, memory);
-    const std::set<Status> faults = faults_of(paste);
-    if (faults.empty()) {
-      check_paste(memory, paste);
-      seen[Status::ok]++;
-      continue;
-    }
-
-    const Bytes before = memory;
-    const Result result = paste.run();
-    CHECK(!result && faults.count(result.status));
-    CHECK(memory == before && numbers_of(result.changed) == numbers_of(Rect{}));
-    seen[result.status]++;
+    seen[check_call(memory, paste)]++;
   }
   for (int status = 0; status <= int(Status::bad_argument); status++) CHECK(seen[Status(status)] > 200);
+}
+
+// Returns every coordinate, width, height and stride that the paste has.
+std::vector<std::int64_t *> numbers_in(Paste &paste) {
+  Options &options = paste.options;
+  std::vector<std::int64_t *> numbers = {&options.to.x, &options.to.y};
+  const auto add = [&](auto &...more) { (numbers.push_back(&more), ...); };
+  for (Image *image : {&paste.to, &paste.from}) add(image->width, image->height, image->stride);
+  if (auto &area = options.area) add(area->x, area->y, area->width, area->height);
+  if (auto &clip = options.clip) add(clip->x, clip->y, clip->width, clip->height);
+  if (auto &mask = options.mask) add(mask->width, mask->height, mask->stride, mask->at.x, mask->at.y);
+  return numbers;
+}
+
+// A number that differs from an ordinary one in a single high bit would act like it, if it were cut
+// short on its way to the library.
+void every_bit_of_a_number_counts() {
+  Bytes memory(3 * room);
+  for (int i = 0; i < 20000; i++) {
+    fill_with_noise(memory.data(), memory.size());
+    Paste paste = any_paste(memory, below(2));
+    const std::vector<std::int64_t *> numbers = numbers_in(paste);
+    *numbers[below(numbers.size())] ^= std::int64_t(std::uint64_t(1) << (16 + below(48)));
+    check_call(memory, paste);
+  }
+}
+
+void an_area_may_reach_the_source_from_far_away() {
+  Bytes memory(3 * room);
+  int drawn = 0;
+  for (int i = 0; i < 2000; i++) {
+    fill_with_noise(memory.data(), memory.size());
+    Paste paste = any_paste(memory, below(2));
+    const Point far = {-(most >> below(40)) + 100, -(most >> below(40)) + 100};
+    paste.options.area = Rect{far.x, far.y, below(50) - far.x, below(12) - far.y};
+    paste.options.to = {paste.options.to.x + far.x, paste.options.to.y + far.y};
+    drawn += check_paste(memory, paste);
+  }
+  CHECK(drawn > 800);
 }
 
 // Two pictures of any strides, at any bytes of one block, which mostly overlap.
@@ -595,6 +641,8 @@ int main(int argc, char **argv) {
   for (bool is_shared : {false, true}) every_mix_of_options_is_obeyed(is_shared);
   refusals_change_nothing();
   a_call_is_refused_only_for_a_true_reason();
+  every_bit_of_a_number_counts();
+  an_area_may_reach_the_source_from_far_away();
   overlap_gives_what_a_copy_would();
   overlap_is_refused_only_for_a_mask_or_a_bad_picture();
   padding_is_neither_read_nor_written();
