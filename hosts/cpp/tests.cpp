@@ -557,6 +557,22 @@ void rows_may_be_more_than_4_gigabytes_apart() {
   up.to = {3, -1};
   CHECK(blend(huge, view(white, 20, 1), down).changed == (Rect{0, 1, 20, 1}));
   CHECK(blend(huge, huge, up).changed == (Rect{3, 0, 17, 1}));
+
+  // The first row is now white but for three pixels, or 12 levels of a mask. The second is all white.
+  Bytes copy(160), stencil(160), paint(160, 255);
+  Options masked;
+  masked.mask = Mask{huge.data, size, 20, 2, stride};
+  CHECK(blend(view(copy, 20, 2), huge).changed == (Rect{0, 0, 20, 2}));
+  CHECK(blend(view(stencil, 20, 2), view(paint, 20, 2), masked).changed == (Rect{0, 0, 20, 2}));
+  CHECK(std::count(copy.begin(), copy.end(), 255) == 4 * 37);
+  CHECK(std::count(stencil.begin(), stencil.end(), 255) == 4 * 28);
+
+  // A picture may also start that far into one that it overlaps.
+  const Image second_row = {huge.data + stride, 80, 20, 1, 80};
+  Options erase;
+  erase.mode = Mode::subtract;
+  CHECK(blend(second_row, huge, erase).changed == (Rect{3, 0, 17, 1}));
+  CHECK(blend(huge, second_row).changed == (Rect{0, 0, 20, 1}));
   munmap(memory, size);
 }
 
@@ -580,6 +596,23 @@ void threads_may_share_a_source() {
   for (Bytes &canvas : canvases) threads.emplace_back(paint, std::ref(canvas));
   for (std::thread &thread : threads) thread.join();
   for (const Bytes &canvas : canvases) CHECK(canvas == expected);
+}
+
+// The calls are tiny, so that the threads spend most of their time in the header.
+void each_thread_gets_its_own_rectangle() {
+  const auto flip_pixel = [](std::int64_t x) {
+    Bytes canvas(4 * 4, 255), white(4, 255);
+    Options options;
+    options.to = {x, 0};
+    options.mode = Mode::difference;
+    for (int i = 0; i < 200000; i++) {
+      CHECK(blend(view(canvas, 4, 1), view(white, 1, 1), options).changed == (Rect{x, 0, 1, 1}));
+    }
+  };
+
+  std::vector<std::thread> threads;
+  for (int x = 0; x < 4; x++) threads.emplace_back(flip_pixel, x);
+  for (std::thread &thread : threads) thread.join();
 }
 
 std::int64_t wild_number() {
@@ -648,6 +681,7 @@ int main(int argc, char **argv) {
   padding_is_neither_read_nor_written();
   rows_may_be_more_than_4_gigabytes_apart();
   threads_may_share_a_source();
+  each_thread_gets_its_own_rectangle();
   no_numbers_crash_it();
   std::puts("The C++ tests passed.");
 }
