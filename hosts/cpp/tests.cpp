@@ -340,6 +340,19 @@ void refusals_change_nothing() {
   CHECK(blend(to, from).changed == (Rect{0, 0, 2, 2}));
 }
 
+// Some bitmaps give a negative stride or height for rows that run upward, and then a caller's
+// `stride * height` wraps around.
+void a_size_that_wrapped_around_is_blamed_on_its_picture() {
+  Bytes canvas(16, 7), layer(16, 255), levels(4, 255);
+  Options masked;
+  masked.mask = Mask{levels.data(), std::size_t(2 * -2), 2, -2, 2};
+
+  CHECK(blend(Image{&canvas[8], std::size_t(-8 * 2), 2, 2, -8}, view(layer, 2, 2)).status == Status::bad_destination);
+  CHECK(blend(view(canvas, 2, 2), Image{&layer[8], std::size_t(-8 * 2), 2, 2, -8}).status == Status::bad_source);
+  CHECK(blend(view(canvas, 2, 2), view(layer, 2, 2), masked).status == Status::bad_mask);
+  CHECK(canvas == Bytes(16, 7));
+}
+
 template <typename View>
 bool is_sound(const View &view, int pixel_size) {
   if (view.width < 0 || view.height < 0 || view.stride < 0) return false;
@@ -673,6 +686,7 @@ int main(int argc, char **argv) {
   }
   for (bool is_shared : {false, true}) every_mix_of_options_is_obeyed(is_shared);
   refusals_change_nothing();
+  a_size_that_wrapped_around_is_blamed_on_its_picture();
   a_call_is_refused_only_for_a_true_reason();
   every_bit_of_a_number_counts();
   an_area_may_reach_the_source_from_far_away();
