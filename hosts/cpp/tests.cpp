@@ -353,19 +353,25 @@ void a_size_that_wrapped_around_is_blamed_on_its_picture() {
   CHECK(canvas == Bytes(16, 7));
 }
 
+// There are none at a null pointer, or in a buffer that's too large to exist.
+template <typename View>
+bool has_bytes(const View &view) {
+  return view.data && view.size > 0 && view.size >> 48 == 0;
+}
+
 template <typename View>
 bool is_sound(const View &view, int pixel_size) {
   if (view.width < 0 || view.height < 0 || view.stride < 0) return false;
   if (view.width == 0 || view.height == 0) return true;
   const Wide row_size = Wide(view.width) * pixel_size;
   if (view.stride < row_size) return false;
-  return view.data && Wide(view.height - 1) * view.stride + row_size <= std::int64_t(view.size);
+  return has_bytes(view) && Wide(view.height - 1) * view.stride + row_size <= std::int64_t(view.size);
 }
 
-// Both have to be in one block of memory, unless they're null.
+// Both have to be in one block of memory, unless they have no bytes.
 template <typename A, typename B>
 bool share_a_byte(const A &a, const B &b) {
-  return a.data && b.data && a.size && b.size && a.data < b.data + b.size && b.data < a.data + a.size;
+  return has_bytes(a) && has_bytes(b) && a.data < b.data + b.size && b.data < a.data + a.size;
 }
 
 // Returns every reason that the header's comments give for refusing this paste.
@@ -408,7 +414,7 @@ Status check_call(Bytes &memory, const Paste &paste) {
 // Takes a picture or a mask to the edge of being valid, or just past it.
 template <typename View>
 void disturb(View &view) {
-  switch (below(7)) {
+  switch (below(9)) {
     case 0: view.data = nullptr; break;
     case 1: view.size -= view.size > 0; break;
     case 2: view.stride--; break;
@@ -416,6 +422,8 @@ void disturb(View &view) {
     case 4: view.height = -below(2); break;
     case 5: view.height = view.size = 0; break;
     case 6: view.data = nullptr, view.width = 0; break;
+    case 7: view.size = -std::size_t(1 + below(room)); break;
+    case 8: view.size = (std::size_t(1) << (48 + below(16))) + 3; break;
   }
 }
 
