@@ -23,4 +23,5 @@ SPEC.md is a brief, so these were decided here.
 - `add` and `subtract` aren't among the W3C's modes. `add` is the sum of the colors, up to white, and `subtract` is the destination's color minus the source's, down to black.
 - An `area` that's partly off the source is clipped, and the rest of it stays where it would have landed.
 - A picture with no width or no height is valid, and may have a null pointer and any stride that isn't negative. So may such a mask.
+- A buffer whose `size` is 2^48 or more, as a negative number becomes, counts as having no bytes, like a null pointer.
 - A bad argument is refused even if clipping would have left nothing to blend. If several are bad, the status may name any of them.

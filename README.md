@@ -95,8 +95,9 @@ overlaps no other argument.
   with and without overlap, are compared with a model that works a pixel at a time. Others have bad
   arguments, and have to be refused for a true reason, with nothing changed.
 - **The checks that are made at run time,** before a proved function starts. On every call, the
-  header finds overlapping buffers, refuses an overlapping mask, and gives a null pointer a size of
-  0. The C entry point that Stet generates refuses unknown enum values.
+  header finds overlapping buffers, refuses an overlapping mask, and gives a size of 0 to a null
+  pointer, or to a buffer that's too large to exist. The C entry point that Stet generates refuses
+  unknown enum values.
 - **The machine code.** The built library is compared with the formulas in floating point, on every
   pair of alphas, in every mode and alpha convention. On x86-64 its vector code has three versions,
   for AVX-512, AVX2 and SSE4, and all of the C++ tests run on each one that the machine can run. The

@@ -108,10 +108,14 @@ struct [[nodiscard]] Result {
 
 namespace detail {
 
-// A null pointer has no bytes, whatever size came with it.
+// The library's entry point rejects a buffer of this size or more, without saying which one it was.
+// A negative number that was converted to a size is above it.
+constexpr std::uint64_t size_limit = std::uint64_t(1) << 48;
+
+// A null pointer has no bytes, whatever size came with it. Nor has a buffer that's too large to exist.
 template <typename View>
 std::size_t size_of(const View &view) {
-  return view.data ? view.size : 0;
+  return view.data && view.size < size_limit ? view.size : 0;
 }
 
 template <typename View>
