@@ -5,12 +5,14 @@ SPEC.md is a brief, so these were decided here.
 - **Which pixels?** Four bytes, of 8 bits for each channel, with rows from the top down. There are no 24-bit or 16-bit pixels, and no negative strides.
 - **Which blend formula?** The W3C's ("Compositing and Blending Level 1"), on the stored values, with no gamma correction.
 - **Is a pixel "changed" if it's blended to the value that it had?** No. Only a pixel whose bytes differ afterward counts.
+- **May a mask lie in the destination's buffer, if it shares no byte with a pixel?** No. Overlap goes by each buffer's whole `size`, so a mask in the padding, or after the last row, is refused. Allowing it would suit a caller that keeps everything in one block, but the header would have to work out where each picture ends.
+- **Does the header have to compile after Xlib's?** Only with `#undef Status` between them. Renaming `Status` would end the clash, and break the callers that name it.
 
 ## Rules that must always hold
-1. **No paste crashes my program,** wherever I put the picture and whatever sizes I pass.
+1. **No paste crashes my program,** wherever I put the picture and whatever widths, heights and strides I pass, as long as each buffer's `size` is true.
 2. **Nothing is touched but the pixels that I pasted onto.** In particular, row padding is never written.
 3. **A fully transparent source pixel changes nothing.**
-4. **Pasting part of a picture over itself gives what a separate copy would have given.**
+4. **Pasting part of a picture over itself gives what a separate copy would have given,** unless I pass the same memory at two different addresses.
 5. **A refused call changes nothing.**
 6. **The rectangle that I get back holds every changed pixel, and no smaller one does.**
 7. **Colors come out as the blend mode's formula says,** whatever the channel orders and alpha conventions are.

@@ -63,6 +63,11 @@ destination).
 **Each `size` has to be true,** since nothing can check it. Threads may call at the same time, as long
 as none of them changes a buffer that another is using.
 
+Overlap is found by comparing addresses. So if the same memory is mapped twice, pass both pictures
+through the same mapping, or the result may not be what a copy would have given.
+
+Xlib defines `Status` as a macro, so write `#undef Status` between its headers and this one.
+
 ## What's proved
 These hold for every input to the two functions in layer_blend.stet, which the C++ header calls.
 rules.stet and colors.stet have their exact terms.
@@ -93,7 +98,8 @@ overlaps no other argument.
 ## What's only tested
 - **The C++ header,** which every caller goes through. Random pastes, with every mix of options and
   with and without overlap, are compared with a model that works a pixel at a time. Others have bad
-  arguments, and have to be refused for a true reason, with nothing changed.
+  arguments, and have to be refused for a true reason, with nothing changed. They use all 64 bits
+  of every coordinate, width, height and stride.
 - **The checks that are made at run time,** before a proved function starts. On every call, the
   header finds overlapping buffers, refuses an overlapping mask, and gives a size of 0 to a null
   pointer, or to a buffer that's too large to exist. The C entry point that Stet generates refuses
