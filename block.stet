@@ -15,14 +15,14 @@ type Colors = [Words; 3]
 pub inline fn Recipe.blend_block(self, top: Words, bottom: Words, coverage: Levels) -> Words {
   claim every k in 0..lanes { result[k] == @blend(top[k], bottom[k], coverage[k]) }
 
-  is_normal = @mode is :normal
+  is_normal = @is_normal()
   if is_normal and all_lanes(k => min(@source.alpha_of(top[k]), coverage[k]) == 255) {
     return @copied(top, bottom)
   }
 
   // A straight color has to be divided by its new alpha, unless that's sure to be 1.
-  is_flat =
-    @destination.alpha is :premultiplied or all_lanes(k => @destination.alpha_of(bottom[k]) == 255)
+  is_flat = @destination.alpha is :premultiplied
+    or (@action is not :erase and all_lanes(k => @destination.alpha_of(bottom[k]) == 255))
 
   if is_normal and is_flat and all_lanes(k => coverage[k] == 255) {
     return @fully_laid_over(top, bottom)
@@ -38,15 +38,20 @@ pub inline fn Recipe.blend_block(self, top: Words, bottom: Words, coverage: Leve
   for k in 0..lanes {
     alpha = (@weight(top[k], bottom[k], coverage[k]) + 32_512) / 65_025
     pixel = @destination.pack(colors[0][k], colors[1][k], colors[2][k], alpha, bottom[k])
-    is_seen = min(min(@source.alpha_of(top[k]), coverage[k]), alpha) > 0
-    out[k] = if is_seen { pixel } else { bottom[k] }
+    shown = min(@source.alpha_of(top[k]), coverage[k])
+    unseen = if shown > 0 { @vanished(bottom[k]) } else { bottom[k] }
+    out[k] = if min(shown, alpha) > 0 { pixel } else { unseen }
   }
 
   out
 }
 
+// Only a plain paste has shortcuts.
+inline fn Recipe.is_normal(self) -> Bool { @action is :over and @mode is :normal }
+
 spec fn Recipe.is_flat(self, bottom: u32) -> Bool {
-  @destination.alpha is :premultiplied or @destination.alpha_of(bottom) == 255
+  @destination.alpha is :premultiplied
+    or (@action is not :erase and @destination.alpha_of(bottom) == 255)
 }
 
 // Lane `k` of `colors` has what `Recipe.color` gives, wherever that's used.
@@ -82,7 +87,7 @@ inline fn all_lanes(holds: fn(masks.Lane16) -> Bool) -> Bool {
 
 // Normal mode, where `top` hides `bottom`, so that only the order of the channels may change.
 inline fn Recipe.copied(self, top: Words, bottom: Words) -> Words {
-  proved require @mode is :normal, every k in 0..lanes { @source.alpha_of(top[k]) == 255 }
+  proved require @is_normal(), every k in 0..lanes { @source.alpha_of(top[k]) == 255 }
   claim every k in 0..lanes { result[k] == @blend(top[k], bottom[k], 255) }
 
   var out = [u32(0); lanes]
@@ -101,7 +106,7 @@ inline fn Recipe.copied(self, top: Words, bottom: Words) -> Words {
 
 // Normal mode at full coverage, onto pixels that are premultiplied or opaque.
 inline fn Recipe.fully_laid_over(self, top: Words, bottom: Words) -> Words {
-  proved require @mode is :normal, every k in 0..lanes { @is_flat(bottom[k]) }
+  proved require @is_normal(), every k in 0..lanes { @is_flat(bottom[k]) }
   claim every k in 0..lanes { result[k] == @blend(top[k], bottom[k], 255) }
 
   (from, to) = (@source.order, @destination.order)
@@ -120,7 +125,7 @@ inline fn Recipe.fully_laid_over(self, top: Words, bottom: Words) -> Words {
 }
 
 inline fn Recipe.fully_over(self, top: u32, bottom: u32, from: Shift, to: Shift) -> u32 {
-  proved require @mode is :normal, @is_flat(bottom)
+  proved require @is_normal(), @is_flat(bottom)
   claim result == @color(top, bottom, 255, from, to)
 
   proof flat_normal(self, top, bottom, 255, from, to)
@@ -138,7 +143,7 @@ inline fn over_255(n: u32) -> u32 {
 
 // Normal mode, onto pixels that are premultiplied or opaque.
 inline fn Recipe.laid_over(self, top: Words, bottom: Words, coverage: Levels) -> Colors {
-  proved require @mode is :normal, every k in 0..lanes { @is_flat(bottom[k]) }
+  proved require @is_normal(), every k in 0..lanes { @is_flat(bottom[k]) }
   claim every k in 0..lanes { @has_colors(result, top, bottom, coverage, k) }
 
   (from, to) = (@source.order, @destination.order)
@@ -153,7 +158,7 @@ inline fn Recipe.laid_over(self, top: Words, bottom: Words, coverage: Levels) ->
 }
 
 inline fn Recipe.over(self, top: u32, bottom: u32, coverage: Level, from: Shift, to: Shift) -> u32 {
-  proved require @mode is :normal, @is_flat(bottom)
+  proved require @is_normal(), @is_flat(bottom)
   claim result == @color(top, bottom, coverage, from, to)
 
   proof flat_normal(self, top, bottom, coverage, from, to)
@@ -162,7 +167,7 @@ inline fn Recipe.over(self, top: u32, bottom: u32, coverage: Level, from: Shift,
   (ink.amount * coverage + under * (65_025 - ink.alpha * coverage) + 32_512) / 65_025
 }
 
-// Any mode, onto any pixels.
+// Any action and mode, onto any pixels.
 inline fn Recipe.mixed_colors(
   self,
   top: Words,

@@ -27,6 +27,11 @@ pub spec fn keeps_format(format: Format, was: u32, now: u32) -> Bool {
   }
 }
 
+// There's no alpha to erase, so a call with this recipe has to be refused.
+pub spec fn erases_opaque(recipe: Recipe) -> Bool {
+  recipe.action is :erase and recipe.destination.alpha is :opaque
+}
+
 spec fn lesser(a: Fraction, b: Fraction) -> Fraction {
   if a.is_at_most(b) { a } else { b }
 }

@@ -16,8 +16,13 @@ fn whole(layout: Layout) -> Request {
 
 fn expect_model(canvas: [u8], source: [u8], request: Request, mask: Mask? = none) {
   var actual = copy canvas, expected = copy canvas
-  changed = blend(edit actual, source, request, mask)
-  expect changed == model.blend(edit expected, source, request, mask)
+  if model.is_refused(request.recipe) {
+    expect blend(edit actual, source, request, mask) fails :no_alpha_to_erase
+  } else {
+    changed = blend(edit actual, source, request, mask)
+    expect changed == model.blend(edit expected, source, request, mask)
+  }
+
   expect actual == expected
 }
 
@@ -97,8 +102,19 @@ fn expect_copy(edit rng: random.Rng, request: Request, mask: Mask? = none) {
   (destination_end, source_end) = (size_of(request.destination, 4), size_of(request.source, 4))
   before = any_bytes(edit rng, max(destination_end, source_end))
   var actual = copy before, expected = copy before
-  changed = blend_within(edit actual, destination_end, source_end, request, mask)
-  expect changed == model.blend(edit expected, before, request, mask)
+  if model.is_refused(request.recipe) {
+    expect blend_within(
+      edit actual,
+      destination_end,
+      source_end,
+      request,
+      mask,
+    ) fails :no_alpha_to_erase
+  } else {
+    changed = blend_within(edit actual, destination_end, source_end, request, mask)
+    expect changed == model.blend(edit expected, before, request, mask)
+  }
+
   expect actual == expected
 }
 

@@ -1,5 +1,5 @@
 // A slow and obvious version of the library, for tests to compare it with, in two layers.
-// `exact_pixel` has the W3C's formulas in floating point, and calls none of the library's
+// `exact_pixel` has the formulas in floating point, and calls none of the library's
 // functions. `blend` calls only `Recipe.blend`, which pixel.tests compares with `exact_pixel`.
 import ./geometry { Layout, Rect }
 import ./pixel { Format, Mode, Recipe }
@@ -48,19 +48,34 @@ pub fn exact_pixel(recipe: Recipe, top: [u8], bottom: [u8], coverage: u8) -> Lis
   var exact = bottom.map(byte => F64(byte))
   top_alpha = alpha_of(from, top) * F64(coverage) / 255.0
   bottom_alpha = alpha_of(to, bottom)
-  alpha = top_alpha + bottom_alpha * (1.0 - top_alpha)
-  if top_alpha == 0.0 or 255.0 * alpha < 0.5 { return exact }
+  alpha = match recipe.action {
+    :over => top_alpha + bottom_alpha * (1.0 - top_alpha)
+    :erase => bottom_alpha * (1.0 - top_alpha)
+  }
+
+  if top_alpha == 0.0 { return exact }
+  if 255.0 * alpha < 0.5 {
+    return if bottom_alpha > 0.0 { [0.0, 0.0, 0.0, 0.0] } else { exact }
+  }
 
   if to.alpha is not :opaque { exact[position(to, 'a')] = 255.0 * alpha }
   for channel in "rgb".bytes {
     (upper, lower) = (color_of(from, top, channel), color_of(to, bottom, channel))
     shown = (1.0 - bottom_alpha) * upper + bottom_alpha * mix(recipe.mode, upper, lower)
-    color = top_alpha * shown + (1.0 - top_alpha) * bottom_alpha * lower
+    color = match recipe.action {
+      :over => (top_alpha * shown + (1.0 - top_alpha) * bottom_alpha * lower) / alpha
+      :erase => lower
+    }
+
     exact[position(to, channel)] = 255.0
-      * if to.alpha is :premultiplied { color } else { color / alpha }
+      * if to.alpha is :premultiplied { color * alpha } else { color }
   }
 
   exact
+}
+
+pub fn is_refused(recipe: Recipe) -> Bool {
+  recipe.action is :erase and recipe.destination.alpha is :opaque
 }
 
 fn is_in(rect: Rect, x: Int, y: Int) -> Bool {

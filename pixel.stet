@@ -46,6 +46,11 @@ pub type Mode =
   | add
   | subtract
 
+// What the source does to the destination.
+pub type Action =
+  | over   // It's blended on top.
+  | erase  // Its alpha takes the destination's away. Its color and the mode play no part.
+
 // One color channel of a pixel, with its alpha. `amount` is the color times the alpha, out of 255².
 // That holds a straight color and a premultiplied one alike, without rounding either.
 data Ink { amount: u32, alpha: Level } where amount <= 255 * alpha
@@ -90,22 +95,39 @@ inline fn mixed(mode: Mode, top: Ink, bottom: Ink) -> u32 {
 }
 
 // Returns the alpha that blending gives, out of 255³.
-inline fn blended_alpha(top: Level, bottom: Level, coverage: Level) -> u32 {
+inline fn blended_alpha(action: Action, top: Level, bottom: Level, coverage: Level) -> u32 {
   claim result <= 16_581_375
 
-  65_025 * bottom + top * coverage * (255 - bottom)
+  match action {
+    :over => 65_025 * bottom + top * coverage * (255 - bottom)
+    :erase => bottom * (65_025 - top * coverage)
+  }
+}
+
+// Returns the color of the part of a pixel that `top` covers, times the alpha that the action
+// leaves there, out of 255³.
+inline fn covered(action: Action, mode: Mode, top: Ink, bottom: Ink) -> u32 {
+  match action {
+    :over => top.amount * (255 - bottom.alpha) + mixed(mode, top, bottom)
+    :erase => 0
+  }
 }
 
 // Returns the color that blending gives, times its alpha, out of 255⁴, which just fits in 32 bits.
-inline fn blended_amount(mode: Mode, top: Ink, bottom: Ink, coverage: Level) -> u32 {
-  claim result <= 255 * blended_alpha(top.alpha, bottom.alpha, coverage)
+inline fn blended_amount(
+  action: Action,
+  mode: Mode,
+  top: Ink,
+  bottom: Ink,
+  coverage: Level,
+) -> u32 {
+  claim result <= 255 * blended_alpha(action, top.alpha, bottom.alpha, coverage)
   claim result
-    == (top.amount * (255 - bottom.alpha) + mixed(mode, top, bottom)) * coverage
+    == covered(action, mode, top, bottom) * coverage
       + bottom.amount * (65_025 - top.alpha * coverage)
 
   // The operators can't wrap. They only keep a guard out of the vector code.
-  covered = top.amount * (255 - bottom.alpha) + mixed(mode, top, bottom)
-  covered *% coverage +% bottom.amount * (65_025 - top.alpha * coverage)
+  covered(action, mode, top, bottom) *% coverage +% bottom.amount * (65_025 - top.alpha * coverage)
 }
 
 // Returns how much of a source pixel shows through a mask's level and an opacity.
@@ -116,7 +138,7 @@ pub inline fn coverage_of(mask: Level, opacity: Level) -> Level {
 }
 
 // What stays the same for every pixel of one call.
-pub data Recipe { source: Format, destination: Format, mode: Mode }
+pub data Recipe { source: Format, destination: Format, mode: Mode, action: Action = :over }
 
 // Returns what the pixel `bottom` becomes when `top` is blended onto it. `coverage` scales the
 // alpha of `top`. Each channel is rounded at the end, so a faint layer keeps its colors.
@@ -124,13 +146,20 @@ pub fn Recipe.blend(self, top: u32, bottom: u32, coverage: Level) -> u32 {
   claim if @source.alpha_of(top) == 0 or coverage == 0 { result == bottom }
 
   alpha = (@weight(top, bottom, coverage) + 32_512) / 65_025
-  if @source.alpha_of(top) == 0 or coverage == 0 or alpha == 0 { return bottom }
+  if @source.alpha_of(top) == 0 or coverage == 0 { return bottom }
+  if alpha == 0 { return @vanished(bottom) }
 
   (from, to) = (@source.order, @destination.order)
   red = @color(top, bottom, coverage, from.red, to.red)
   green = @color(top, bottom, coverage, from.green, to.green)
   blue = @color(top, bottom, coverage, from.blue, to.blue)
   @destination.pack(red, green, blue, alpha, bottom)
+}
+
+// Returns what the pixel `bottom` becomes if it's left with no alpha. What was just erased is
+// wiped, so that it can't linger in a saved file.
+inline fn Recipe.vanished(self, bottom: u32) -> u32 {
+  if @action is :erase and @destination.alpha_of(bottom) > 0 { 0 } else { bottom }
 }
 
 // Storing either pixel in another order makes no difference to any channel of the result.
@@ -143,7 +172,7 @@ pub proof fn order_makes_no_difference(
   other_bottom: u32,
   coverage: Level,
 ) {
-  require one.mode == other.mode
+  require one.mode == other.mode, one.action == other.action
   require one.source.alpha == other.source.alpha, one.destination.alpha == other.destination.alpha
   require channels_of(one.source.order, top) == channels_of(other.source.order, other_top)
   require channels_of(one.destination.order, bottom)
@@ -170,7 +199,7 @@ fn Recipe.color(self, top: u32, bottom: u32, coverage: Level, from: Shift, to: S
 }
 
 inline fn Recipe.weight(self, top: u32, bottom: u32, coverage: Level) -> u32 {
-  blended_alpha(@source.alpha_of(top), @destination.alpha_of(bottom), coverage)
+  blended_alpha(@action, @source.alpha_of(top), @destination.alpha_of(bottom), coverage)
 }
 
 inline fn Recipe.amount(
@@ -184,7 +213,13 @@ inline fn Recipe.amount(
 ) -> u32 {
   claim result <= 255 * @weight(top, bottom, coverage)
 
-  blended_amount(mode, @source.ink_of(top, from), @destination.ink_of(bottom, to), coverage)
+  blended_amount(
+    @action,
+    mode,
+    @source.ink_of(top, from),
+    @destination.ink_of(bottom, to),
+    coverage,
+  )
 }
 
 // Returns the pixel that has these levels, to replace the pixel `was`. An opaque format's

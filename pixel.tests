@@ -25,7 +25,7 @@ test "any pixel follows the formula" (recipe: Recipe, top: [u8; 4], bottom: [u8;
 test "the faintest and strongest alphas follow the formula" {
   source = Format { order: :rgba, alpha: each(Alpha.all) }
   destination = Format { order: :abgr, alpha: each(Alpha.all) }
-  recipe = Recipe { source, destination, mode: each(Mode.all) }
+  recipe = Recipe { source, destination, mode: each(Mode.all), action: each(Action.all) }
   levels: [u8; 5] = [0, 1, 128, 254, 255]
   for a in levels {
     for b in levels {
@@ -81,6 +81,20 @@ test "a transparent pixel changes nothing, even if it has a color" (
 ) {
   source = Format { order: :rgba, alpha: each(Alpha.straight, Alpha.premultiplied) }
   expect Recipe { ..recipe, source }.blend_bytes([255, 9, 80, 0], bottom) == bottom
+}
+
+test "an erased pixel is wiped only once its alpha byte is 0" {
+  eraser = Recipe { ..with_mode(each(Mode.all)), action: :erase }
+  expect eraser.blend_bytes([0, 0, 0, 127], [9, 8, 7, 1]) == [9, 8, 7, 1]
+  expect eraser.blend_bytes([0, 0, 0, 128], [9, 8, 7, 1]) == [0, 0, 0, 0]
+  expect eraser.blend_bytes([0, 0, 0, 255], [9, 8, 7, 0]) == [9, 8, 7, 0]
+}
+
+test "erasing counts a premultiplied color that's above its alpha as equal to it" {
+  destination = Format { order: :rgba, alpha: :premultiplied }
+  eraser = Recipe { ..with_mode(:normal), destination, action: :erase }
+  expect eraser.blend_bytes([0, 0, 0, 51], [200, 50, 0, 100]) == [80, 40, 0, 80]
+  expect eraser.blend_bytes([0, 0, 0, 51], [200, 50, 0, 100], 0) == [200, 50, 0, 100]
 }
 
 fn any_words(edit rng: random.Rng, format: Format, is_solid: Bool) -> Words {

@@ -22,7 +22,7 @@ pub data Request {
 pub data Mask { bytes: [u8], layout: Layout, at: Point }
 
 // Why a call was refused.
-pub type Refusal = bad_destination | bad_source | bad_mask | negative_size
+pub type Refusal = bad_destination | bad_source | bad_mask | negative_size | no_alpha_to_erase
 
 // Where the clipped rectangle's rows are in one buffer.
 pub data Rows { start: Size, stride: Int }
@@ -146,6 +146,7 @@ pub fn Request.plan(self, destination_size: Size, source_size: Size, mask: Mask?
   if mask is some(m) and not m.layout.fits(1, m.bytes.size) { fail :bad_mask }
   if @area.width < 0 or @area.height < 0 { fail :negative_size }
   if @clip is some(clip) and (clip.width < 0 or clip.height < 0) { fail :negative_size }
+  if @recipe.action is :erase and @recipe.destination.alpha is :opaque { fail :no_alpha_to_erase }
 
   // Everything is clipped in the destination's coordinates, where the source's corner is here.
   source_x = i128(@to.x) - i128(@area.x)

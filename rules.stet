@@ -1,6 +1,6 @@
 // What a call has to do, pixel by pixel, with no clipping and no order of work. These definitions
 // are only for the claims in layer_blend.stet.
-import ./colors { Layers, coverage_for, keeps_format }
+import ./colors { Layers, coverage_for, erases_opaque, keeps_format }
 import ./geometry { Layout, Rect }
 import ./pixel { Format }
 import ./plan { Mask, Refusal, Request }
@@ -40,6 +40,7 @@ pub spec fn is_valid(
   if mask is some(m) and not is_sound(m.layout, 1, m.bytes.size) { return false }
   if request.clip is some(clip) and (clip.width < 0 or clip.height < 0) { return false }
   request.area.width >= 0
+    and not erases_opaque(request.recipe)
     and request.area.height >= 0
     and is_sound(request.destination, 4, destination_size)
     and is_sound(request.source, 4, source_size)
@@ -59,6 +60,7 @@ pub spec fn is_true_reason(
     :bad_mask => mask is some(m) and not is_sound(m.layout, 1, m.bytes.size)
     :negative_size =>
       is_backward(request.area) or (request.clip is some(clip) and is_backward(clip))
+    :no_alpha_to_erase => erases_opaque(request.recipe)
   }
 }
 

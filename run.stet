@@ -116,6 +116,39 @@ simd fn blend_blocks(
   claim is_change(result, destination, old destination, width)
   claim every i in 4 * width..destination.size { destination[i] == (old destination)[i] }
 
+  // Each arm gets a copy of the loop, in which the action is a constant. Choosing it for each block
+  // would make a plain paste up to a quarter slower.
+  match recipe.action {
+    :over =>
+      blend_each_block(edit destination, source, mask, Recipe { ..recipe, action: :over }, opacity)
+    :erase =>
+      blend_each_block(edit destination, source, mask, Recipe { ..recipe, action: :erase }, opacity)
+  }
+}
+
+inline fn blend_each_block(
+  edit destination: [u8],
+  source: [u8],
+  mask: [u8]?,
+  recipe: Recipe,
+  opacity: u8,
+) -> Span? {
+  require source.size == destination.size
+  require if mask is some(levels) { 4 * levels.size == destination.size }
+  spec width = destination.size / (4 * lanes) * lanes
+  claim every x in 0..width {
+    pixel_at(destination, 4 * x) == blended(
+      recipe,
+      pixel_at(source, 4 * x),
+      pixel_at(old destination, 4 * x),
+      level_of(mask, x),
+      opacity,
+    )
+  }
+
+  claim is_change(result, destination, old destination, width)
+  claim every i in 4 * width..destination.size { destination[i] == (old destination)[i] }
+
   var start: Size = 0, end: Size = 0
   for block in 0..destination.size / (4 * lanes) {
     // The blocks before this one are blended, the span fits them, and the rest are untouched.

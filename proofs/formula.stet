@@ -49,9 +49,9 @@ proof fn composites(
 
 // The remainder that `mixed` drops is under a hundredth of a level, however faint the pixel is.
 proof fn amount_is_near(mode: Mode, top: Ink, bottom: Ink, coverage: Level) {
-  spec weight = blended_alpha(top.alpha, bottom.alpha, coverage)
-  spec error =
-    255 * blended_amount(mode, top, bottom, coverage) - exact_amount(mode, top, bottom, coverage)
+  spec weight = blended_alpha(:over, top.alpha, bottom.alpha, coverage)
+  spec error = 255 * blended_amount(:over, mode, top, bottom, coverage)
+    - exact_amount(mode, top, bottom, coverage)
 
   require weight > 0
 
@@ -124,7 +124,7 @@ proof fn color_is_near(
   finds_alpha(recipe, top, bottom, coverage)
   divides(color, layers.alpha(), exact, weight)
   amount_is_near(recipe.mode, top_ink, bottom_ink, coverage)
-  rounds(value, exact, blended_amount(recipe.mode, top_ink, bottom_ink, coverage), divisor)
+  rounds(value, exact, blended_amount(:over, recipe.mode, top_ink, bottom_ink, coverage), divisor)
 }
 
 pub proof fn blend_follows_formula(recipe: Recipe, top: u32, bottom: u32, coverage: Level) {

@@ -9,7 +9,7 @@ proof fn flat_normal(
   from: Shift,
   to: Shift,
 ) {
-  require recipe.mode is :normal, recipe.is_flat(bottom)
+  require recipe.is_normal(), recipe.is_flat(bottom)
 
   spec ink = recipe.source.ink_of(top, from)
   spec under = min(level_at(bottom, to), recipe.destination.alpha_of(bottom))
@@ -21,13 +21,13 @@ proof fn flat_normal(
 }
 
 proof fn hides(recipe: Recipe, top: u32, bottom: u32, from: Shift, to: Shift) {
-  require recipe.mode is :normal, recipe.source.alpha_of(top) == 255
+  require recipe.is_normal(), recipe.source.alpha_of(top) == 255
   claim recipe.weight(top, bottom, 255) == 16_581_375
   claim recipe.color(top, bottom, 255, from, to) == level_at(top, from)
 }
 
 proof fn full_alpha(top: Level, bottom: Level) {
-  claim (blended_alpha(top, bottom, 255) + 32_512) / 65_025
+  claim (blended_alpha(:over, top, bottom, 255) + 32_512) / 65_025
     == top + (bottom * (255 - top) + 127) / 255
   claim bottom * (255 - top) <= 65_025
 }

@@ -40,6 +40,15 @@ enum class Mode : std::uint8_t {
   subtract = layer_blend_Mode_subtract,
 };
 
+// What the source does to the destination. The mask and the opacity scale its alpha first.
+enum class BlendAction : std::uint8_t {
+  // It's blended on top.
+  over = layer_blend_Action_over,
+  // Its alpha takes the destination's away, and its color and the mode play no part. A pixel whose
+  // alpha falls to 0 becomes four zero bytes.
+  erase = layer_blend_Action_erase,
+};
+
 struct Point {
   std::int64_t x = 0, y = 0;
 };
@@ -86,17 +95,19 @@ struct Options {
   std::optional<Mask> mask;
   Mode mode = Mode::normal;
   std::uint8_t opacity = 255;
+  BlendAction action = BlendAction::over;
 };
 
 // Any status but `ok` means that the call was refused, and changed nothing.
 enum class Status {
   ok,
-  bad_destination,  // It has a negative size, its rows overlap, or it doesn't fit in its buffer.
-  bad_source,       // The same, of the source.
-  bad_mask,         // The same, of the mask.
-  negative_size,    // `area` or `clip` has a negative width or height.
-  mask_overlaps,    // The mask's buffer overlaps the destination's, or a source's that does.
-  bad_argument,     // An Order, Alpha or Mode isn't one of those above.
+  bad_destination,    // It has a negative size, its rows overlap, or it doesn't fit in its buffer.
+  bad_source,         // The same, of the source.
+  bad_mask,           // The same, of the mask.
+  negative_size,      // `area` or `clip` has a negative width or height.
+  mask_overlaps,      // The mask's buffer overlaps the destination's, or a source's that does.
+  bad_argument,       // An Order, Alpha, Mode or BlendAction isn't one of those above.
+  no_alpha_to_erase,  // The action is `erase`, and the destination is `opaque`.
 };
 
 struct [[nodiscard]] Result {
@@ -140,6 +151,7 @@ inline layer_blend_Request request_for(const Image &destination, const ConstImag
   request.recipe.source = format_of(source);
   request.recipe.destination = format_of(destination);
   request.recipe.mode = static_cast<layer_blend_Mode>(options.mode);
+  request.recipe.action = static_cast<layer_blend_Action>(options.action);
   request.opacity = options.opacity;
   return request;
 }
@@ -155,6 +167,7 @@ inline Status status_of(layer_blend_Refusal refusal) {
     case layer_blend_Refusal_bad_source: return Status::bad_source;
     case layer_blend_Refusal_bad_mask: return Status::bad_mask;
     case layer_blend_Refusal_negative_size: return Status::negative_size;
+    case layer_blend_Refusal_no_alpha_to_erase: return Status::no_alpha_to_erase;
   }
   __builtin_unreachable();
 }

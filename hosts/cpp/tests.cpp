@@ -129,6 +129,47 @@ void a_mask_lies_where_it_is_put() {
   CHECK(canvas[8] == 255 && canvas[11] == 80);
 }
 
+Options doing(BlendAction action, Mode mode = Mode::normal) {
+  Options options;
+  options.action = action;
+  options.mode = mode;
+  return options;
+}
+
+Image row(Bytes &bytes, Alpha alpha = Alpha::straight) {
+  Image image = view(bytes, bytes.size() / 4, 1);
+  image.alpha = alpha;
+  return image;
+}
+
+bool changed(const Result &result, const Rect &rect) { return result && numbers_of(result.changed) == numbers_of(rect); }
+
+void erasing_shrinks_a_premultiplied_color() {
+  Bytes canvas = {40, 80, 120, 160, 40, 80, 120, 160}, layer = {1, 2, 3, 64, 255, 255, 255, 0};
+  const Options options = doing(BlendAction::erase, Mode::multiply);
+  CHECK(changed(blend(row(canvas, Alpha::premultiplied), row(layer), options), {0, 0, 1, 1}));
+  CHECK(canvas == (Bytes{30, 60, 90, 120, 40, 80, 120, 160}));
+}
+
+void a_picture_may_erase_itself() {
+  Bytes canvas = {9, 9, 9, 255, 9, 9, 9, 255, 9, 9, 9, 255};
+  Options options = doing(BlendAction::erase);
+  options.to = {1, 0};
+  CHECK(changed(blend(row(canvas), row(canvas), options), {1, 0, 2, 1}));
+  CHECK(canvas == (Bytes{9, 9, 9, 255, 0, 0, 0, 0, 0, 0, 0, 0}));
+}
+
+void an_opaque_picture_has_no_alpha_to_erase() {
+  Bytes canvas(4, 9), layer(4, 200), empty;
+  Options options = doing(BlendAction::erase);
+  for (int x : {0, 50}) {
+    options.to = {x, 0};
+    CHECK(blend(row(canvas, Alpha::opaque), row(layer), options).status == Status::no_alpha_to_erase);
+  }
+  CHECK(blend(row(empty, Alpha::opaque), row(layer), options).status == Status::no_alpha_to_erase);
+  CHECK(canvas == Bytes(4, 9));
+}
+
 // The W3C's blend functions, on straight colors from 0 to 1.
 double mix(Mode mode, double top, double bottom) {
   switch (mode) {
@@ -168,29 +209,48 @@ double channel_of(const Image &image, const std::uint8_t *pixel, char channel) {
   return stored / std::max(stored, channel_of(image, pixel, 'a'));
 }
 
+// Returns the alpha that an action leaves, where the source's is `s` and the destination's is `d`.
+double alpha_after(BlendAction action, double s, double d) {
+  switch (action) {
+    case BlendAction::over: return s + d * (1 - s);
+    case BlendAction::erase: return d * (1 - s);
+  }
+  std::abort();
+}
+
+// The same, for the straight color.
+double color_after(const Options &options, double s, double d, double top, double bottom) {
+  const double mixed = mix(options.mode, top, bottom), alpha = alpha_after(options.action, s, d);
+  switch (options.action) {
+    case BlendAction::over: return (s * (1 - d) * top + s * d * mixed + (1 - s) * d * bottom) / alpha;
+    case BlendAction::erase: return bottom;
+  }
+  std::abort();
+}
+
 // Checks that `after` is what the pixel `bottom` should become under `top` and a mask's `level`.
 void check_pixel(const Image &to, const Image &from, const Options &options, std::uint8_t level,
                  const std::uint8_t *top, const std::uint8_t *bottom, const std::uint8_t *after) {
   const double a = channel_of(from, top, 'a') * std::round(level * options.opacity / 255.0) / 255;
-  const double b = channel_of(to, bottom, 'a'), alpha = a + b * (1 - a);
+  const double b = channel_of(to, bottom, 'a'), alpha = alpha_after(options.action, a, b);
   if (a == 0 || 255 * alpha < 0.5) {
-    CHECK(std::equal(after, after + 4, bottom));
+    const bool is_wiped = options.action == BlendAction::erase && a > 0 && b > 0;
+    CHECK(is_wiped ? std::count(after, after + 4, 0) == 4 : std::equal(after, after + 4, bottom));
     return;
   }
 
   const std::size_t at = position(to, 'a');
   CHECK(after[at] == (to.alpha == Alpha::opaque ? bottom[at] : std::lround(255 * alpha)));
   for (char channel : {'r', 'g', 'b'}) {
-    const double s = channel_of(from, top, channel), d = channel_of(to, bottom, channel);
-    const double color = a * (1 - b) * s + a * b * mix(options.mode, s, d) + (1 - a) * b * d;
-    const double exact = 255 * (to.alpha == Alpha::premultiplied ? color : color / alpha);
+    const double color = color_after(options, a, b, channel_of(from, top, channel), channel_of(to, bottom, channel));
+    const double exact = 255 * (to.alpha == Alpha::premultiplied ? color * alpha : color);
     CHECK(std::abs(after[position(to, channel)] - exact) < 0.51);
   }
 }
 
 // Stet's tests run vector code a lane at a time, so this tries the real instructions, on every pair
-// of alphas in every mode and convention.
-void colors_follow_the_formula(Mode mode, Alpha from_alpha, Alpha to_alpha, bool is_masked) {
+// of alphas in every convention.
+void colors_follow_the_formula(Options options, Alpha from_alpha, Alpha to_alpha, bool is_masked) {
   Bytes layer(4 << 16), canvas(4 << 16), levels(1 << 16, 255);
   const Image from = {layer.data(), layer.size(), 256, 256, 1024, Order(below(4)), from_alpha};
   const Image to = {canvas.data(), canvas.size(), 256, 256, 1024, Order(below(4)), to_alpha};
@@ -201,8 +261,6 @@ void colors_follow_the_formula(Mode mode, Alpha from_alpha, Alpha to_alpha, bool
     canvas[4 * i + position(to, 'a')] = i / 256;
   }
 
-  Options options;
-  options.mode = mode;
   if (is_masked) {
     fill_with_noise(levels.data(), levels.size());
     options.mask = Mask{levels.data(), levels.size(), 256, 256, 256};
@@ -231,9 +289,17 @@ Rect any_rect() {
   return {corner.x, corner.y, below(4) ? below(50) : 700, below(12)};
 }
 
+constexpr int action_count = 2;
+
+// Returns any action that this destination allows.
+BlendAction any_action(const Image &to) {
+  const auto action = BlendAction(below(action_count));
+  return action == BlendAction::erase && to.alpha == Alpha::opaque ? BlendAction::over : action;
+}
+
 // Each option is there or not, whatever the others are, and no number is always 0.
-Options any_options(const std::uint8_t *levels) {
-  Options options;
+Options any_options(const Image &to, const std::uint8_t *levels) {
+  Options options = doing(any_action(to));
   options.to = any_point();
   if (below(2)) options.area = any_rect();
   if (below(2)) options.clip = any_rect();
@@ -259,7 +325,8 @@ Paste any_paste(Bytes &memory, bool is_shared) {
     const std::size_t size = (height - 1) * stride + 4 * width + below(2) * below(9);
     return Image{start + below(100), size, width, height, stride, Order(below(4)), Alpha(below(3))};
   };
-  return {any_image(&memory[0]), any_image(&memory[is_shared ? 0 : room]), any_options(&memory[2 * room])};
+  const Image to = any_image(&memory[0]);
+  return {to, any_image(&memory[is_shared ? 0 : room]), any_options(to, &memory[2 * room])};
 }
 
 bool holds(const Rect &rect, Wide x, Wide y) {
@@ -391,7 +458,8 @@ std::set<Status> faults_of(const Paste &paste) {
   for (const Image &image : {to, from}) {
     if (image.order > Order::abgr || image.alpha > Alpha::opaque) faults.insert(Status::bad_argument);
   }
-  if (options.mode > Mode::subtract) faults.insert(Status::bad_argument);
+  if (options.mode > Mode::subtract || int(options.action) >= action_count) faults.insert(Status::bad_argument);
+  if (options.action == BlendAction::erase && to.alpha == Alpha::opaque) faults.insert(Status::no_alpha_to_erase);
   return faults;
 }
 
@@ -431,13 +499,15 @@ void disturb(Paste &paste, Bytes &memory) {
   Options &options = paste.options;
   Image &image = below(2) ? paste.to : paste.from;
   auto &rect = below(2) ? options.area : options.clip;
-  switch (below(10)) {
+  switch (below(12)) {
     case 0: image.order = Order(below(2) ? 4 : 255); break;
     case 1: image.alpha = Alpha(below(2) ? 3 : 255); break;
     case 2: options.mode = Mode(below(2) ? 11 : 255); break;
     case 3: if (rect) (below(2) ? rect->width : rect->height) = -below(2); break;
     case 4: case 5: if (options.mask) disturb(*options.mask); break;
     case 6: case 7: if (options.mask) options.mask->data = &memory[below(2) * room + below(2000)]; break;
+    case 8: options.action = BlendAction(below(2) ? action_count : 255); break;
+    case 9: options.action = BlendAction::erase; break;
     default: disturb(image);
   }
 }
@@ -451,7 +521,7 @@ void a_call_is_refused_only_for_a_true_reason() {
     for (int count = 1 + below(3); count > 0; count--) disturb(paste, memory);
     seen[check_call(memory, paste)]++;
   }
-  for (int status = 0; status <= int(Status::bad_argument); status++) CHECK(seen[Status(status)] > 200);
+  for (int status = 0; status <= int(Status::no_alpha_to_erase); status++) CHECK(seen[Status(status)] > 200);
 }
 
 // Returns every coordinate, width, height and stride that the paste has.
@@ -510,7 +580,7 @@ void overlap_gives_what_a_copy_would() {
     Options options;
     options.to = {below(9) - 4, below(3) - 1};
     options.mode = Mode(below(11));
-    if (i % 2) options = any_options(levels.data());
+    if (i % 2) options = any_options(to, levels.data());
 
     Bytes expected = memory, separate = memory;
     Image expected_to = to, separate_from = from;
@@ -556,6 +626,7 @@ void padding_is_neither_read_nor_written() {
         options.mask = Mask{mask.data, mask.size, width, 3, mask.stride, options.to};
         if (below(2)) options.mask.reset();
         options.mode = static_cast<Mode>(below(11));
+        options.action = any_action(to);
         CHECK(blend(to, from, options));
         CHECK(blend(to, to, options));
       }
@@ -689,8 +760,14 @@ int main(int argc, char **argv) {
   the_defaults_are_a_plain_paste();
   rectangles_compare_by_every_number();
   a_mask_lies_where_it_is_put();
-  for (int mode = 0; mode < 11; mode++) {
-    for (int i = 0; i < 18; i++) colors_follow_the_formula(Mode(mode), Alpha(i % 3), Alpha(i / 3 % 3), i >= 9);
+  erasing_shrinks_a_premultiplied_color();
+  a_picture_may_erase_itself();
+  an_opaque_picture_has_no_alpha_to_erase();
+  for (int i = 0; i < 18; i++) {
+    const Alpha from = Alpha(i % 3), to = Alpha(i / 3 % 3);
+    const auto check = [&](BlendAction action, int mode) { colors_follow_the_formula(doing(action, Mode(mode)), from, to, i >= 9); };
+    for (int mode = 0; mode < 11; mode++) check(BlendAction::over, mode);
+    if (to != Alpha::opaque) check(BlendAction::erase, below(11));
   }
   for (bool is_shared : {false, true}) every_mix_of_options_is_obeyed(is_shared);
   refusals_change_nothing();
