@@ -51,6 +51,7 @@ pub fn exact_pixel(recipe: Recipe, top: [u8], bottom: [u8], coverage: u8) -> Lis
   alpha = match recipe.action {
     :over => top_alpha + bottom_alpha * (1.0 - top_alpha)
     :erase => bottom_alpha * (1.0 - top_alpha)
+    :alpha_lock => bottom_alpha
   }
 
   if top_alpha == 0.0 { return exact }
@@ -65,6 +66,7 @@ pub fn exact_pixel(recipe: Recipe, top: [u8], bottom: [u8], coverage: u8) -> Lis
     color = match recipe.action {
       :over => (top_alpha * shown + (1.0 - top_alpha) * bottom_alpha * lower) / alpha
       :erase => lower
+      :alpha_lock => (1.0 - top_alpha) * lower + top_alpha * mix(recipe.mode, upper, lower)
     }
 
     exact[position(to, channel)] = 255.0

@@ -48,8 +48,9 @@ pub type Mode =
 
 // What the source does to the destination.
 pub type Action =
-  | over   // It's blended on top.
-  | erase  // Its alpha takes the destination's away. Its color and the mode play no part.
+  | over        // It's blended on top.
+  | erase       // Its alpha takes the destination's away. Its color and the mode play no part.
+  | alpha_lock  // It recolors the destination, whose alpha stays as it is.
 
 // One color channel of a pixel, with its alpha. `amount` is the color times the alpha, out of 255².
 // That holds a straight color and a premultiplied one alike, without rounding either.
@@ -101,6 +102,7 @@ inline fn blended_alpha(action: Action, top: Level, bottom: Level, coverage: Lev
   match action {
     :over => 65_025 * bottom + top * coverage * (255 - bottom)
     :erase => bottom * (65_025 - top * coverage)
+    :alpha_lock => 65_025 * bottom
   }
 }
 
@@ -110,6 +112,7 @@ inline fn covered(action: Action, mode: Mode, top: Ink, bottom: Ink) -> u32 {
   match action {
     :over => top.amount * (255 - bottom.alpha) + mixed(mode, top, bottom)
     :erase => 0
+    :alpha_lock => mixed(mode, top, bottom)
   }
 }
 

@@ -97,6 +97,21 @@ test "erasing counts a premultiplied color that's above its alpha as equal to it
   expect eraser.blend_bytes([0, 0, 0, 51], [200, 50, 0, 100], 0) == [200, 50, 0, 100]
 }
 
+test "alpha lock gives the same color however faint the pixel is, unless it has no alpha" {
+  lock = Recipe { ..with_mode(:normal), action: :alpha_lock }
+  for alpha in 1..=255 {
+    expect lock.blend_bytes([0, 0, 255, 255], [200, 100, 50, u8(alpha)], 102)
+      == [120, 60, 132, u8(alpha)]
+  }
+
+  expect lock.blend_bytes([0, 0, 255, 255], [7, 7, 7, 0], 102) == [7, 7, 7, 0]
+}
+
+test "multiplying by white with alpha lock leaves no halo" (bottom: [u8; 4], coverage: u8) {
+  lock = Recipe { ..with_mode(:multiply), action: :alpha_lock }
+  expect lock.blend_bytes([255, 255, 255, 255], bottom, coverage) == bottom
+}
+
 fn any_words(edit rng: random.Rng, format: Format, is_solid: Bool) -> Words {
   var words = [u32(0); lanes]
   for edit word in words {

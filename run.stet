@@ -123,6 +123,13 @@ simd fn blend_blocks(
       blend_each_block(edit destination, source, mask, Recipe { ..recipe, action: :over }, opacity)
     :erase =>
       blend_each_block(edit destination, source, mask, Recipe { ..recipe, action: :erase }, opacity)
+    :alpha_lock => blend_each_block(
+      edit destination,
+      source,
+      mask,
+      Recipe { ..recipe, action: :alpha_lock },
+      opacity,
+    )
   }
 }
 

@@ -47,6 +47,8 @@ enum class BlendAction : std::uint8_t {
   // Its alpha takes the destination's away, and its color and the mode play no part. A pixel whose
   // alpha falls to 0 becomes four zero bytes.
   erase = layer_blend_Action_erase,
+  // It recolors the destination, by the mode, and every alpha stays as it is.
+  alpha_lock = layer_blend_Action_alpha_lock,
 };
 
 struct Point {

@@ -214,6 +214,7 @@ double alpha_after(BlendAction action, double s, double d) {
   switch (action) {
     case BlendAction::over: return s + d * (1 - s);
     case BlendAction::erase: return d * (1 - s);
+    case BlendAction::alpha_lock: return d;
   }
   std::abort();
 }
@@ -224,6 +225,7 @@ double color_after(const Options &options, double s, double d, double top, doubl
   switch (options.action) {
     case BlendAction::over: return (s * (1 - d) * top + s * d * mixed + (1 - s) * d * bottom) / alpha;
     case BlendAction::erase: return bottom;
+    case BlendAction::alpha_lock: return (1 - s) * bottom + s * mixed;
   }
   std::abort();
 }
@@ -289,7 +291,7 @@ Rect any_rect() {
   return {corner.x, corner.y, below(4) ? below(50) : 700, below(12)};
 }
 
-constexpr int action_count = 2;
+constexpr int action_count = 3;
 
 // Returns any action that this destination allows.
 BlendAction any_action(const Image &to) {
@@ -766,7 +768,7 @@ int main(int argc, char **argv) {
   for (int i = 0; i < 18; i++) {
     const Alpha from = Alpha(i % 3), to = Alpha(i / 3 % 3);
     const auto check = [&](BlendAction action, int mode) { colors_follow_the_formula(doing(action, Mode(mode)), from, to, i >= 9); };
-    for (int mode = 0; mode < 11; mode++) check(BlendAction::over, mode);
+    for (int mode = 0; mode < 11; mode++) check(BlendAction::over, mode), check(BlendAction::alpha_lock, mode);
     if (to != Alpha::opaque) check(BlendAction::erase, below(11));
   }
   for (bool is_shared : {false, true}) every_mix_of_options_is_obeyed(is_shared);
