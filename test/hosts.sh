@@ -10,24 +10,38 @@ build_library() {
   cc -O2 -c "$out/layer_blend_try.c" -o "$out/try.o"
 }
 
+compile() {
+  c++ -std=c++17 -O2 -Wall -Wextra -Werror -I"$out" "hosts/cpp/$1.cpp" \
+    "$out/rt.o" "$out/try.o" "$out/liblayer_blend.a" -pthread -o "$out/$1"
+}
+
 run() {
   name=$1
   shift
-  c++ -std=c++17 -O2 -Wall -Wextra -Werror -I"$out" "hosts/cpp/$name.cpp" \
-    "$out/rt.o" "$out/try.o" "$out/liblayer_blend.a" -pthread -o "$out/$name"
+  compile "$name"
   "$out/$name" "$@"
 }
 
-build_library test
-run tests
-run demo "$out/demo.ppm" > "$out/demo.txt"
-grep -q '^off a corner  *changed 60 x 76 at (0, 324)$' "$out/demo.txt"
-grep -q '^far away  *changed 0 x 0 at (0, 0)$' "$out/demo.txt"
-run bench
-
-# This runs the SSE code, which is all that a processor without AVX2 has.
-"$out/tests" --no-avx
+# The three runs of the tests go side by side. None is left running if another fails.
+trap wait EXIT
 
 # A processor with AVX-512 would otherwise never run the code that most others do.
 build_library test-narrow --no-avx512
-run tests
+run tests &
+narrow=$!
+
+build_library test
+compile tests
+"$out/tests" &
+widest=$!
+
+# This runs the SSE code, which is all that a processor without AVX2 has.
+"$out/tests" --no-avx &
+sse=$!
+
+run demo "$out/demo.ppm" > "$out/demo.txt"
+grep -q '^off a corner  *changed 60 x 76 at (0, 324)$' "$out/demo.txt"
+grep -q '^far away  *changed 0 x 0 at (0, 0)$' "$out/demo.txt"
+
+for job in $narrow $widest $sse; do wait "$job"; done
+run bench
