@@ -52,6 +52,7 @@ pub fn exact_pixel(recipe: Recipe, top: [u8], bottom: [u8], coverage: u8) -> Lis
     :over => top_alpha + bottom_alpha * (1.0 - top_alpha)
     :erase => bottom_alpha * (1.0 - top_alpha)
     :alpha_lock => bottom_alpha
+    :behind => bottom_alpha + top_alpha * (1.0 - bottom_alpha)
   }
 
   if top_alpha == 0.0 { return exact }
@@ -67,6 +68,7 @@ pub fn exact_pixel(recipe: Recipe, top: [u8], bottom: [u8], coverage: u8) -> Lis
       :over => (top_alpha * shown + (1.0 - top_alpha) * bottom_alpha * lower) / alpha
       :erase => lower
       :alpha_lock => (1.0 - top_alpha) * lower + top_alpha * mix(recipe.mode, upper, lower)
+      :behind => (bottom_alpha * lower + top_alpha * (1.0 - bottom_alpha) * upper) / alpha
     }
 
     exact[position(to, channel)] = 255.0

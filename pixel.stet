@@ -51,6 +51,7 @@ pub type Action =
   | over        // It's blended on top.
   | erase       // Its alpha takes the destination's away. Its color and the mode play no part.
   | alpha_lock  // It recolors the destination, whose alpha stays as it is.
+  | behind      // It goes under the destination. The mode plays no part.
 
 // One color channel of a pixel, with its alpha. `amount` is the color times the alpha, out of 255².
 // That holds a straight color and a premultiplied one alike, without rounding either.
@@ -100,7 +101,7 @@ inline fn blended_alpha(action: Action, top: Level, bottom: Level, coverage: Lev
   claim result <= 16_581_375
 
   match action {
-    :over => 65_025 * bottom + top * coverage * (255 - bottom)
+    :over | :behind => 65_025 * bottom + top * coverage * (255 - bottom)
     :erase => bottom * (65_025 - top * coverage)
     :alpha_lock => 65_025 * bottom
   }
@@ -113,6 +114,7 @@ inline fn covered(action: Action, mode: Mode, top: Ink, bottom: Ink) -> u32 {
     :over => top.amount * (255 - bottom.alpha) + mixed(mode, top, bottom)
     :erase => 0
     :alpha_lock => mixed(mode, top, bottom)
+    :behind => top.amount * (255 - bottom.alpha) + bottom.amount * top.alpha
   }
 }
 
@@ -142,6 +144,8 @@ pub inline fn coverage_of(mask: Level, opacity: Level) -> Level {
 
 // What stays the same for every pixel of one call.
 pub data Recipe { source: Format, destination: Format, mode: Mode, action: Action = :over }
+
+pub inline fn Recipe.doing(self, action: Action) -> Recipe { Recipe { ..self, action } }
 
 // Returns what the pixel `bottom` becomes when `top` is blended onto it. `coverage` scales the
 // alpha of `top`. Each channel is rounded at the end, so a faint layer keeps its colors.

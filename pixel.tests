@@ -112,6 +112,16 @@ test "multiplying by white with alpha lock leaves no halo" (bottom: [u8; 4], cov
   expect lock.blend_bytes([255, 255, 255, 255], bottom, coverage) == bottom
 }
 
+test "paint that goes behind shows only where the pixel isn't opaque" {
+  behind = with_mode(each(Mode.all)).doing(:behind)
+  expect behind.blend_bytes([0, 0, 255, 255], [255, 0, 0, 255]) == [255, 0, 0, 255]
+  expect behind.blend_bytes([0, 0, 255, 255], [255, 0, 0, 102]) == [102, 0, 153, 255]
+  expect behind.blend_bytes([0, 0, 255, 255], [5, 5, 5, 0]) == [0, 0, 255, 255]
+
+  // This is too faint to give the pixel any alpha.
+  expect behind.blend_bytes([0, 0, 255, 1], [5, 5, 5, 0], 1) == [5, 5, 5, 0]
+}
+
 fn any_words(edit rng: random.Rng, format: Format, is_solid: Bool) -> Words {
   var words = [u32(0); lanes]
   for edit word in words {

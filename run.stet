@@ -119,17 +119,11 @@ simd fn blend_blocks(
   // Each arm gets a copy of the loop, in which the action is a constant. Choosing it for each block
   // would make a plain paste up to a quarter slower.
   match recipe.action {
-    :over =>
-      blend_each_block(edit destination, source, mask, Recipe { ..recipe, action: :over }, opacity)
-    :erase =>
-      blend_each_block(edit destination, source, mask, Recipe { ..recipe, action: :erase }, opacity)
-    :alpha_lock => blend_each_block(
-      edit destination,
-      source,
-      mask,
-      Recipe { ..recipe, action: :alpha_lock },
-      opacity,
-    )
+    :over => blend_each_block(edit destination, source, mask, recipe.doing(:over), opacity)
+    :erase => blend_each_block(edit destination, source, mask, recipe.doing(:erase), opacity)
+    :alpha_lock =>
+      blend_each_block(edit destination, source, mask, recipe.doing(:alpha_lock), opacity)
+    :behind => blend_each_block(edit destination, source, mask, recipe.doing(:behind), opacity)
   }
 }
 

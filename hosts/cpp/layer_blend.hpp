@@ -49,6 +49,8 @@ enum class BlendAction : std::uint8_t {
   erase = layer_blend_Action_erase,
   // It recolors the destination, by the mode, and every alpha stays as it is.
   alpha_lock = layer_blend_Action_alpha_lock,
+  // It goes under the destination, and the mode plays no part.
+  behind = layer_blend_Action_behind,
 };
 
 struct Point {

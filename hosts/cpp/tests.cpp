@@ -170,6 +170,12 @@ void an_opaque_picture_has_no_alpha_to_erase() {
   CHECK(canvas == Bytes(4, 9));
 }
 
+void nothing_shows_behind_an_opaque_picture() {
+  Bytes canvas(4, 9), layer(4, 200);
+  CHECK(changed(blend(row(canvas, Alpha::opaque), row(layer), doing(BlendAction::behind)), {}));
+  CHECK(canvas == Bytes(4, 9));
+}
+
 // The W3C's blend functions, on straight colors from 0 to 1.
 double mix(Mode mode, double top, double bottom) {
   switch (mode) {
@@ -215,6 +221,7 @@ double alpha_after(BlendAction action, double s, double d) {
     case BlendAction::over: return s + d * (1 - s);
     case BlendAction::erase: return d * (1 - s);
     case BlendAction::alpha_lock: return d;
+    case BlendAction::behind: return d + s * (1 - d);
   }
   std::abort();
 }
@@ -226,6 +233,7 @@ double color_after(const Options &options, double s, double d, double top, doubl
     case BlendAction::over: return (s * (1 - d) * top + s * d * mixed + (1 - s) * d * bottom) / alpha;
     case BlendAction::erase: return bottom;
     case BlendAction::alpha_lock: return (1 - s) * bottom + s * mixed;
+    case BlendAction::behind: return (d * bottom + s * (1 - d) * top) / alpha;
   }
   std::abort();
 }
@@ -291,7 +299,7 @@ Rect any_rect() {
   return {corner.x, corner.y, below(4) ? below(50) : 700, below(12)};
 }
 
-constexpr int action_count = 3;
+constexpr int action_count = 4;
 
 // Returns any action that this destination allows.
 BlendAction any_action(const Image &to) {
@@ -378,9 +386,12 @@ bool check_paste(Bytes &memory, const Paste &paste) {
 void every_mix_of_options_is_obeyed(bool is_shared) {
   Bytes memory(3 * room);
   int drawn = 0;
-  for (int i = 0; i < 10000; i++) {
+  for (int tries = 0; tries < 10000;) {
     fill_with_noise(memory.data(), memory.size());
-    drawn += check_paste(memory, any_paste(memory, is_shared));
+    const Paste paste = any_paste(memory, is_shared);
+    drawn += check_paste(memory, paste);
+    // Paint that goes behind an opaque picture is checked too, but it has no chance to show.
+    tries += paste.options.action != BlendAction::behind || paste.to.alpha != Alpha::opaque;
   }
   CHECK(drawn > 5000);
 }
@@ -765,11 +776,13 @@ int main(int argc, char **argv) {
   erasing_shrinks_a_premultiplied_color();
   a_picture_may_erase_itself();
   an_opaque_picture_has_no_alpha_to_erase();
+  nothing_shows_behind_an_opaque_picture();
   for (int i = 0; i < 18; i++) {
     const Alpha from = Alpha(i % 3), to = Alpha(i / 3 % 3);
     const auto check = [&](BlendAction action, int mode) { colors_follow_the_formula(doing(action, Mode(mode)), from, to, i >= 9); };
     for (int mode = 0; mode < 11; mode++) check(BlendAction::over, mode), check(BlendAction::alpha_lock, mode);
     if (to != Alpha::opaque) check(BlendAction::erase, below(11));
+    check(BlendAction::behind, below(11));
   }
   for (bool is_shared : {false, true}) every_mix_of_options_is_obeyed(is_shared);
   refusals_change_nothing();
