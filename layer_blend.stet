@@ -1,5 +1,6 @@
 // Blends one rectangle of pixels onto another, in place.
 import ./colors { keeps_format }
+import ./fill { Fill, fill_run }
 import ./geometry { Layout, Rect }
 import ./overlap { blend_run_within }
 import ./pixel { blend_follows_formula, blend_keeps_format, coverage_of }
@@ -164,5 +165,25 @@ export fn blend_within(
   }
 
   proof finishes(paste, plan, done, memory, changed)
+  changed
+}
+
+// Does what `blend` would do with a large enough straight picture of one color.
+export fn blend_color(edit destination: [u8], fill: Fill, mask: Mask?) -> Rect fails Refusal {
+  claim never allocates
+  claim terminates
+
+  (request, top) = (fill.request(), fill.color.pixel())
+  plan = request.plan(destination.size, destination.size, mask) else return nothing
+
+  size = 4 * plan.width
+  var changed = nothing
+  for row in 0..plan.height {
+    to = plan.destination.at(row)
+    levels = plan.levels(mask, row)
+    span = fill_run(edit destination[to..to + size], top, levels, request.recipe, request.opacity)
+    changed = grown(changed, span, plan.x, plan.y + row)
+  }
+
   changed
 }

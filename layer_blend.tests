@@ -1,8 +1,9 @@
 import random
+import ./fill { Color }
 import ./geometry { Layout, Point }
 import ./model
-import ./overlap { piece_width }
-import ./pixel { Format, Recipe }
+import ./pixel { Action, Format, Mode, Recipe }
+import ./run { piece_width }
 import ./scenes { any_bytes, any_layout, any_point, any_request, size_of }
 
 const straight = Format { order: :rgba, alpha: :straight }
@@ -152,4 +153,66 @@ test "a picture in shared memory has to fit before its own end" {
   expect blend_within(edit memory, end, 8, request, none) fails :bad_destination
   expect blend_within(edit memory, 8, end, request, none) fails :bad_source
   expect memory == List.filled_by(16, i => u8(200 + i))
+}
+
+// The model pastes a real picture of the color, which is just large enough.
+fn expect_picture(edit rng: random.Rng, fill: Fill, mask: Mask?) {
+  Fill { color, destination, clip, mode, action, opacity, .. } = fill
+  Rect { x, y, width, height } = (fill.area else whole(destination).area)
+  bytes = [color.red, color.green, color.blue, color.alpha]
+  picture = List.filled_by(4 * width * height, i => bytes[i % 4])
+  recipe = Recipe { source: straight, destination: fill.format, mode, action }
+  source = Layout { width, height, stride: 4 * width }
+  request = Request { ..whole(source), destination, to: Point { x, y }, clip, recipe, opacity }
+
+  var actual = any_bytes(edit rng, size_of(destination, 4)), expected = copy actual
+  if model.is_refused(recipe) {
+    expect blend_color(edit actual, fill, mask) fails :no_alpha_to_erase
+  } else {
+    changed = blend_color(edit actual, fill, mask)
+    expect changed == model.blend(edit expected, picture, request, mask)
+  }
+
+  expect actual == expected
+}
+
+test "a color gives what a picture of it would" (
+  seed: u64,
+  color: Color,
+  format: Format,
+  mode: Mode,
+  action: Action,
+) {
+  var rng = random.new(seed)
+  Request { destination, area, clip, opacity, .. } = any_request(edit rng, normal)
+  fill = Fill { color, destination, format, clip, mode, action, opacity }
+  layout = any_layout(edit rng, 1)
+  bytes = any_bytes(edit rng, size_of(layout, 1))
+  mask = Mask { bytes, layout, at: any_point(edit rng) }
+  expect_picture(
+    edit rng,
+    if rng.below(2) == 0 { fill } else { Fill { ..fill, area } },
+    if rng.below(2) == 0 { mask } else { none },
+  )
+}
+
+test "a color fills a row of several pieces, through a mask" {
+  var rng = random.new(4)
+  width = each(piece_width, piece_width + 1, 2 * piece_width + 21)
+  layout = Layout { width, height: 2, stride: 9 * piece_width }
+  color = Color { red: 10, green: 120, blue: 250, alpha: 200 }
+  fill = Fill { color, destination: layout, format: straight, action: each(Action.all) }
+  bytes = any_bytes(edit rng, size_of(layout, 1))
+  expect_picture(edit rng, fill, Mask { bytes, layout, at: Point { x: 0, y: 0 } })
+}
+
+test "a color is refused for its destination or its area, and never for a source" {
+  var canvas = List.filled(8, u8(7))
+  color = Color { red: 1, green: 2, blue: 3, alpha: 255 }
+  fill = Fill { color, destination: Layout { width: 2, height: 1, stride: 8 }, format: straight }
+  destination = Layout { ..fill.destination, width: each(-1, 3) }
+  area = Rect { x: 50, y: 0, width: 1, height: -1 }
+  expect blend_color(edit canvas, Fill { ..fill, destination }, none) fails :bad_destination
+  expect blend_color(edit canvas, Fill { ..fill, area }, none) fails :negative_size
+  expect canvas.all(byte => byte == 7)
 }

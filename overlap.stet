@@ -1,8 +1,8 @@
 // Blends a run that may overlap its own source.
 import ./pixel { Recipe }
-import ./run { Span, blend_run, blended, is_blended, is_change, level_of, pixel_at }
-
-pub const piece_width = 256
+import ./run {
+  Span, blend_run, blended, is_blended, is_change, joined, level_of, piece_width, pixel_at,
+}
 
 // Does what `blend_run` would with a copy of the source. The two runs start at the bytes `to` and
 // `from` of `memory`. It copies a piece at a time to the stack, starting from the end at which a
@@ -72,14 +72,4 @@ pub fn blend_run_within(
   }
 
   changed
-}
-
-// Returns the smallest span that holds `all`, and `part` counted from pixel `x`.
-fn joined(all: Span?, part: Span?, x: Size) -> Span? {
-  proved require if part is some(span) { span.start < span.end <= (1 << 56) - x }
-
-  Span { start, end } = part else return all
-  moved = Span { start: x + start, end: x + end }
-  known = all else return moved
-  Span { start: min(known.start, moved.start), end: max(known.end, moved.end) }
 }

@@ -5,6 +5,19 @@ import ./pixel { Level, Levels, Recipe, Words, coverage_of, lanes }
 // The pixels of a run from `start` up to, but not including, `end`.
 pub data Span { start: Size, end: Size }
 
+// Returns the smallest span that holds `all`, and `part` counted from pixel `x`.
+pub fn joined(all: Span?, part: Span?, x: Size) -> Span? {
+  proved require if part is some(span) { span.start < span.end <= (1 << 56) - x }
+
+  Span { start, end } = part else return all
+  moved = Span { start: x + start, end: x + end }
+  known = all else return moved
+  Span { start: min(known.start, moved.start), end: max(known.end, moved.end) }
+}
+
+// How many pixels are blended at a time, where the source has to be put on the stack.
+pub const piece_width = 256
+
 // The pixel whose bytes start at `at`.
 pub spec fn pixel_at(bytes: [u8], at: Int) -> u32 {
   if 0 <= at <= bytes.size - 4 { bytes.load_le32(at) } else { 0 }
