@@ -83,6 +83,11 @@ struct BasicImage {
 using Image = BasicImage<std::uint8_t>;
 using ConstImage = BasicImage<const std::uint8_t>;
 
+// A source that's one color everywhere, with a straight alpha.
+struct SolidColor {
+  std::uint8_t red = 0, green = 0, blue = 0, alpha = 255;
+};
+
 // One byte for each pixel, from 0, which hides the source, to 255, which shows it in full. Nothing
 // outside the mask is blended.
 struct Mask {
@@ -160,6 +165,19 @@ inline layer_blend_Request request_for(const Image &destination, const ConstImag
   return request;
 }
 
+inline layer_blend_Fill fill_for(const Image &destination, const SolidColor &color, const Options &options) {
+  layer_blend_Fill fill{};
+  fill.color = {color.red, color.green, color.blue, color.alpha};
+  fill.destination = layout_of(destination);
+  fill.format = format_of(destination);
+  if (options.area) fill.area = {true, {options.to.x, options.to.y, options.area->width, options.area->height}};
+  if (options.clip) fill.clip = {true, to_c(*options.clip)};
+  fill.mode = static_cast<layer_blend_Mode>(options.mode);
+  fill.action = static_cast<layer_blend_Action>(options.action);
+  fill.opacity = options.opacity;
+  return fill;
+}
+
 inline layer_blend_MaskOrNone to_c(const std::optional<Mask> &mask) {
   if (!mask) return {};
   return {true, {{mask->data, size_of(*mask)}, layout_of(*mask), {mask->at.x, mask->at.y}}};
@@ -226,6 +244,21 @@ inline Result blend(const Image &destination, const ConstImage &source,
   request.source.offset = from.start - edited.start;
   const std::int64_t to_end = to.end - edited.start, from_end = from.end - edited.start;
   return result_of(layer_blend_try_blend_within(nullptr, memory, to_end, from_end, &request, mask, &answer), answer);
+}
+
+// Does what `blend` would do with a large enough straight picture of `color`. With an `area`, the
+// color covers that width and height from `to`, whatever the area's own corner is. With none, it
+// covers all of `destination`, whatever `to` is.
+//
+// This isn't an overload of `blend`, which would break callers that pass `{}` or take its address.
+inline Result blend_color(const Image &destination, const SolidColor &color, const Options &options = {}) noexcept {
+  using namespace detail;
+  if (options.mask && extent_of(destination).overlaps(extent_of(*options.mask))) return {Status::mask_overlaps, {}};
+
+  const layer_blend_Fill fill = fill_for(destination, color, options);
+  const layer_blend_MutableBytes memory = {destination.data, size_of(destination)};
+  layer_blend_RectOrRefusal answer{};
+  return result_of(layer_blend_try_blend_color(nullptr, memory, &fill, to_c(options.mask), &answer), answer);
 }
 
 }  // namespace layer_blend

@@ -176,6 +176,77 @@ void nothing_shows_behind_an_opaque_picture() {
   CHECK(canvas == Bytes(4, 9));
 }
 
+void a_color_erases_through_a_mask() {
+  Bytes canvas = {200, 100, 50, 200, 200, 100, 50, 200, 200, 100, 50, 200, 9, 9, 9, 0}, levels = {0, 128, 255, 255};
+  Options options = doing(BlendAction::erase);
+  options.mask = Mask{levels.data(), levels.size(), 4, 1, 4};
+  CHECK(changed(blend_color(row(canvas), {0, 0, 0, 255}, options), {1, 0, 2, 1}));
+  CHECK(canvas == (Bytes{200, 100, 50, 200, 200, 100, 50, 100, 0, 0, 0, 0, 9, 9, 9, 0}));
+}
+
+void alpha_lock_recolors_a_soft_edge() {
+  Bytes canvas = {200, 100, 50, 128, 7, 7, 7, 0};
+  Options options = doing(BlendAction::alpha_lock);
+  options.opacity = 102;
+  CHECK(changed(blend_color(row(canvas), {0, 0, 255, 255}, options), {0, 0, 1, 1}));
+  CHECK(canvas == (Bytes{120, 60, 132, 128, 7, 7, 7, 0}));
+}
+
+void alpha_lock_leaves_no_halo() {
+  Bytes canvas = {100, 50, 20, 128};
+  const Options options = doing(BlendAction::alpha_lock, Mode::multiply);
+  CHECK(changed(blend_color(row(canvas, Alpha::premultiplied), {255, 255, 255, 255}, options), {}));
+  CHECK(canvas == (Bytes{100, 50, 20, 128}));
+  CHECK(changed(blend_color(row(canvas, Alpha::premultiplied), {128, 128, 128, 255}, options), {0, 0, 1, 1}));
+  CHECK(canvas == (Bytes{50, 25, 10, 128}));
+}
+
+void a_color_goes_behind_line_art() {
+  Bytes canvas = {255, 0, 0, 255, 255, 0, 0, 102, 5, 5, 5, 0};
+  CHECK(changed(blend_color(row(canvas), {0, 0, 255, 255}, doing(BlendAction::behind, Mode::screen)), {1, 0, 2, 1}));
+  CHECK(canvas == (Bytes{255, 0, 0, 255, 102, 0, 153, 255, 0, 0, 255, 255}));
+}
+
+void a_color_has_no_edges() {
+  const auto painted_in = [](const Rect &rect) {
+    Bytes bytes;
+    for (int i = 0; i < 12; i++) {
+      const bool is_in = i % 4 < rect.width && i / 4 >= rect.y && i / 4 < rect.y + rect.height;
+      for (std::uint8_t byte : is_in ? Bytes{30, 20, 10, 7} : Bytes{0, 0, 0, 7}) bytes.push_back(byte);
+    }
+    return bytes;
+  };
+  const auto check = [&](std::optional<Rect> area, const Rect &rect) {
+    Bytes canvas = painted_in({});
+    const Image to = {canvas.data(), canvas.size(), 4, 3, 16, Order::bgra, Alpha::opaque};
+    Options options;
+    options.to = {-1, 1};
+    options.area = area;
+    CHECK(changed(blend_color(to, {10, 20, 30, 255}, options), rect));
+    CHECK(canvas == painted_in(rect));
+  };
+
+  check(Rect{most, -9, 3, 5}, {0, 1, 2, 2});
+  check(Rect{least, least, most, most}, {0, 1, 4, 2});
+  check(std::nullopt, {0, 0, 4, 3});
+}
+
+void a_color_is_opaque_by_default() {
+  Bytes canvas(4, 9);
+  CHECK(blend_color(row(canvas), {1, 2, 3}) && canvas == (Bytes{1, 2, 3, 255}));
+}
+
+// These are ways to call the library that a second `blend`, or a new field or status in the wrong
+// place, would break.
+void older_callers_still_compile() {
+  static_assert(int(Status::bad_argument) == 6);
+  Bytes canvas(4, 0), layer(4, 255);
+  const auto function = &blend;
+  CHECK(blend(row(canvas), {}) && blend(row(canvas), {0, 0, 0, 0}));
+  CHECK(function(row(canvas), row(layer), {{0, 0}, {}, {}, {}, Mode::normal, 80}));
+  CHECK(canvas == (Bytes{255, 255, 255, 80}));
+}
+
 // The W3C's blend functions, on straight colors from 0 to 1.
 double mix(Mode mode, double top, double bottom) {
   switch (mode) {
@@ -288,8 +359,9 @@ void colors_follow_the_formula(Options options, Alpha from_alpha, Alpha to_alpha
 struct Paste {
   Image to, from;
   Options options;
+  std::optional<SolidColor> color = {};  // If there's one, it's the source, and `from` is unused.
 
-  Result run() const { return blend(to, from, options); }
+  Result run() const { return color ? blend_color(to, *color, options) : blend(to, from, options); }
 };
 
 Point any_point() { return {below(13) - 6, below(5) - 2}; }
@@ -339,6 +411,16 @@ Paste any_paste(Bytes &memory, bool is_shared) {
   return {to, any_image(&memory[is_shared ? 0 : room]), any_options(to, &memory[2 * room])};
 }
 
+SolidColor any_color() {
+  const auto level = [] { return std::uint8_t(below(4) ? below(256) : 255); };
+  return {level(), level(), level(), level()};
+}
+
+Paste any_color_paste(Bytes &memory) {
+  Paste paste = any_paste(memory, false);
+  return {paste.to, {}, paste.options, any_color()};
+}
+
 bool holds(const Rect &rect, Wide x, Wide y) {
   return rect.x <= x && x - rect.x < rect.width && rect.y <= y && y - rect.y < rect.height;
 }
@@ -347,7 +429,7 @@ bool holds(const Rect &rect, Wide x, Wide y) {
 // rectangle. It goes by the header's comments, a pixel at a time, and calls nothing else of the
 // library's. Returns whether anything changed.
 bool check_paste(Bytes &memory, const Paste &paste) {
-  const auto &[to, from, options] = paste;
+  const auto &[to, from, options, color] = paste;
   const Bytes before = memory;
   const auto was = [&](const std::uint8_t *now) { return &before[now - memory.data()]; };
   const Result result = paste.run();
@@ -359,7 +441,11 @@ bool check_paste(Bytes &memory, const Paste &paste) {
   for (std::int64_t y = 0; to.width > 0 && y < to.height; y++) {
     for (std::int64_t x = 0; x < to.width; x++) {
       const Wide source_x = Wide(x) - options.to.x + area.x, source_y = Wide(y) - options.to.y + area.y;
-      if (!holds(area, source_x, source_y) || !holds(all, source_x, source_y)) continue;
+      if (color) {
+        if (options.area && !holds({options.to.x, options.to.y, area.width, area.height}, x, y)) continue;
+      } else if (!holds(area, source_x, source_y) || !holds(all, source_x, source_y)) {
+        continue;
+      }
       if (options.clip && !holds(*options.clip, x, y)) continue;
       std::uint8_t level = 255;
       if (const auto &mask = options.mask) {
@@ -368,7 +454,12 @@ bool check_paste(Bytes &memory, const Paste &paste) {
       }
 
       const std::uint8_t *pixel = to.data + y * to.stride + 4 * x;
-      check_pixel(to, from, options, level, was(from.data + source_y * from.stride + 4 * source_x), was(pixel), pixel);
+      if (color) {
+        const std::uint8_t rgba[] = {color->red, color->green, color->blue, color->alpha};
+        check_pixel(to, Image{}, options, level, rgba, was(pixel), pixel);
+      } else {
+        check_pixel(to, from, options, level, was(from.data + source_y * from.stride + 4 * source_x), was(pixel), pixel);
+      }
       std::copy_n(pixel, 4, &expected[pixel - memory.data()]);
       if (std::equal(pixel, pixel + 4, was(pixel))) continue;
       left = std::min(left, x), right = std::max(right, x + 1);
@@ -382,13 +473,19 @@ bool check_paste(Bytes &memory, const Paste &paste) {
   return right != 0;
 }
 
-// The header has one way into the library for buffers that overlap, and another for the rest.
-void every_mix_of_options_is_obeyed(bool is_shared) {
+// The header has a way into the library for each of these.
+enum class Source { apart, shared, color };
+
+Paste any_paste_from(Bytes &memory, Source source) {
+  return source == Source::color ? any_color_paste(memory) : any_paste(memory, source == Source::shared);
+}
+
+void every_mix_of_options_is_obeyed(Source source) {
   Bytes memory(3 * room);
   int drawn = 0;
   for (int tries = 0; tries < 10000;) {
     fill_with_noise(memory.data(), memory.size());
-    const Paste paste = any_paste(memory, is_shared);
+    const Paste paste = any_paste_from(memory, source);
     drawn += check_paste(memory, paste);
     // Paint that goes behind an opaque picture is checked too, but it has no chance to show.
     tries += paste.options.action != BlendAction::behind || paste.to.alpha != Alpha::opaque;
@@ -456,7 +553,8 @@ bool share_a_byte(const A &a, const B &b) {
 
 // Returns every reason that the header's comments give for refusing this paste.
 std::set<Status> faults_of(const Paste &paste) {
-  const auto &[to, from, options] = paste;
+  const auto &[to, picture, options, color] = paste;
+  const Image from = color ? Image{} : picture;
   const auto &mask = options.mask;
   std::set<Status> faults;
   if (!is_sound(to, 4)) faults.insert(Status::bad_destination);
@@ -528,9 +626,9 @@ void disturb(Paste &paste, Bytes &memory) {
 void a_call_is_refused_only_for_a_true_reason() {
   Bytes memory(3 * room);
   std::map<Status, int> seen;
-  for (int i = 0; i < 40000; i++) {
+  for (int i = 0; i < 60000; i++) {
     fill_with_noise(memory.data(), memory.size());
-    Paste paste = any_paste(memory, below(2));
+    Paste paste = any_paste_from(memory, Source(i % 3));
     for (int count = 1 + below(3); count > 0; count--) disturb(paste, memory);
     seen[check_call(memory, paste)]++;
   }
@@ -553,9 +651,9 @@ std::vector<std::int64_t *> numbers_in(Paste &paste) {
 // short on its way to the library.
 void every_bit_of_a_number_counts() {
   Bytes memory(3 * room);
-  for (int i = 0; i < 20000; i++) {
+  for (int i = 0; i < 30000; i++) {
     fill_with_noise(memory.data(), memory.size());
-    Paste paste = any_paste(memory, below(2));
+    Paste paste = any_paste_from(memory, Source(i % 3));
     const std::vector<std::int64_t *> numbers = numbers_in(paste);
     *numbers[below(numbers.size())] ^= std::int64_t(std::uint64_t(1) << (16 + below(48)));
     check_call(memory, paste);
@@ -605,6 +703,33 @@ void overlap_gives_what_a_copy_would() {
   }
 }
 
+// Some rows are longer than the piece of the color that the library keeps on its stack.
+void a_color_gives_what_a_picture_of_it_would() {
+  Bytes canvas(4 * 700 * 5), levels(room), layer(4 * 700 * 12);
+  fill_with_noise(levels.data(), levels.size());
+  for (int i = 0; i < 4000; i++) {
+    fill_with_noise(canvas.data(), canvas.size());
+    Bytes expected = canvas;
+    const std::int64_t width = 1 + below(700), height = 1 + below(5);
+    const Image to = {canvas.data(), canvas.size(), width, height, 4 * 700, Order(below(4)), Alpha(below(3))};
+    const Image from = {layer.data(), layer.size(), 700, 12, 4 * 700, Order(below(4))};
+    const SolidColor color = any_color();
+    layer[position(from, 'r')] = color.red, layer[position(from, 'g')] = color.green;
+    layer[position(from, 'b')] = color.blue, layer[position(from, 'a')] = color.alpha;
+    for (std::size_t at = 4; at < layer.size(); at += 4) std::memcpy(&layer[at], &layer[0], 4);
+
+    const Options options = any_options(to, levels.data());
+    Options same = options;
+    if (same.area) same.area->x = same.area->y = 0;
+    if (!same.area) same.to = {};
+    Image expected_to = to;
+    expected_to.data = expected.data();
+    const Result wanted = blend(expected_to, from, same);
+    CHECK(wanted && changed(blend_color(to, color, options), wanted.changed));
+    CHECK(canvas == expected);
+  }
+}
+
 void overlap_is_refused_only_for_a_mask_or_a_bad_picture() {
   Bytes memory(64);
   fill_with_noise(memory.data(), memory.size());
@@ -642,6 +767,7 @@ void padding_is_neither_read_nor_written() {
         options.action = any_action(to);
         CHECK(blend(to, from, options));
         CHECK(blend(to, to, options));
+        CHECK(blend_color(to, any_color(), options));
       }
     }
   }
@@ -678,6 +804,8 @@ void rows_may_be_more_than_4_gigabytes_apart() {
   erase.mode = Mode::subtract;
   CHECK(blend(second_row, huge, erase).changed == (Rect{3, 0, 17, 1}));
   CHECK(blend(huge, second_row).changed == (Rect{0, 0, 20, 1}));
+  CHECK(blend_color(huge, {1, 2, 3}).changed == (Rect{0, 0, 20, 2}));
+  CHECK(second_row.data[78] == 3);
   munmap(memory, size);
 }
 
@@ -710,8 +838,11 @@ void each_thread_gets_its_own_rectangle() {
     Options options;
     options.to = {x, 0};
     options.mode = Mode::difference;
+    Options dab = options;
+    dab.area = Rect{0, 0, 1, 1};
     for (int i = 0; i < 200000; i++) {
       CHECK(blend(view(canvas, 4, 1), view(white, 1, 1), options).changed == (Rect{x, 0, 1, 1}));
+      CHECK(blend_color(view(canvas, 4, 1), {255, 255, 255}, dab).changed == (Rect{x, 0, 1, 1}));
     }
   };
 
@@ -747,6 +878,7 @@ void no_numbers_crash_it() {
     const Result result = blend(wild_image(0), wild_image(below(2)), options);
     CHECK(result.status != Status::bad_argument);
     drawn += !result.changed.empty();
+    CHECK(blend_color(wild_image(0), any_color(), options).status != Status::bad_argument);
   }
   CHECK(drawn > 1000);
 }
@@ -777,6 +909,13 @@ int main(int argc, char **argv) {
   a_picture_may_erase_itself();
   an_opaque_picture_has_no_alpha_to_erase();
   nothing_shows_behind_an_opaque_picture();
+  a_color_erases_through_a_mask();
+  alpha_lock_recolors_a_soft_edge();
+  alpha_lock_leaves_no_halo();
+  a_color_goes_behind_line_art();
+  a_color_has_no_edges();
+  a_color_is_opaque_by_default();
+  older_callers_still_compile();
   for (int i = 0; i < 18; i++) {
     const Alpha from = Alpha(i % 3), to = Alpha(i / 3 % 3);
     const auto check = [&](BlendAction action, int mode) { colors_follow_the_formula(doing(action, Mode(mode)), from, to, i >= 9); };
@@ -784,13 +923,14 @@ int main(int argc, char **argv) {
     if (to != Alpha::opaque) check(BlendAction::erase, below(11));
     check(BlendAction::behind, below(11));
   }
-  for (bool is_shared : {false, true}) every_mix_of_options_is_obeyed(is_shared);
+  for (Source source : {Source::apart, Source::shared, Source::color}) every_mix_of_options_is_obeyed(source);
   refusals_change_nothing();
   a_size_that_wrapped_around_is_blamed_on_its_picture();
   a_call_is_refused_only_for_a_true_reason();
   every_bit_of_a_number_counts();
   an_area_may_reach_the_source_from_far_away();
   overlap_gives_what_a_copy_would();
+  a_color_gives_what_a_picture_of_it_would();
   overlap_is_refused_only_for_a_mask_or_a_bad_picture();
   padding_is_neither_read_nor_written();
   rows_may_be_more_than_4_gigabytes_apart();
