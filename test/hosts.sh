@@ -40,8 +40,13 @@ widest=$!
 sse=$!
 
 run demo "$out/demo.ppm" > "$out/demo.txt"
-grep -q '^off a corner  *changed 60 x 76 at (0, 324)$' "$out/demo.txt"
+grep -q '^off a corner  *changed 60 x 76 at (0, 440)$' "$out/demo.txt"
 grep -q '^far away  *changed 0 x 0 at (0, 0)$' "$out/demo.txt"
+grep -q '^brush  *changed 64 x 64 at (40, 0)$' "$out/demo.txt"
+grep -q '^eraser  *changed 60 x 60 at (40, 4)$' "$out/demo.txt"
+grep -q '^alpha lock  *changed 60 x 60 at (40, 4)$' "$out/demo.txt"
+grep -q '^behind  *changed 50 x 50 at (54, 0)$' "$out/demo.txt"
+grep -q '^a filled square  *changed 104 x 104 at (598, 398)$' "$out/demo.txt"
 
 for job in $narrow $widest $sse; do wait "$job"; done
 run bench

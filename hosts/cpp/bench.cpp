@@ -26,15 +26,18 @@ int main(int argc, char **argv) {
   const auto image = [&](Bytes &bytes, Order order, Alpha alpha) {
     return Image{bytes.data(), size, width, height, 4 * width, order, alpha};
   };
-  const auto time = [&](const char *name, const Image &to, const Image &from, const Options &options) {
+  const auto time_call = [&](const char *name, const auto &call) {
     double best = 1e9;
     for (int round = 0; round < 5; round++) {
       std::copy(noise.begin() + 1000, noise.end(), canvas.begin());
       const auto start = std::chrono::steady_clock::now();
-      if (!blend(to, from, options)) std::exit(1);
+      if (!call()) std::exit(1);
       best = std::min(best, std::chrono::duration<double>(std::chrono::steady_clock::now() - start).count());
     }
     std::printf("%-40s %8.2f ms %6.2f ns a pixel\n", name, best * 1e3, best * 1e9 / (width * height));
+  };
+  const auto time = [&](const char *name, const Image &to, const Image &from, const Options &options) {
+    time_call(name, [&] { return blend(to, from, options); });
   };
 
   const Image window = image(canvas, Order::bgra, Alpha::opaque);
@@ -56,4 +59,15 @@ int main(int argc, char **argv) {
        image(noise, Order::bgra, Alpha::premultiplied), {});
   time("normal, both straight", image(canvas, Order::rgba, Alpha::straight), layer, {});
   time("overlay, both straight", image(canvas, Order::rgba, Alpha::straight), layer, overlay);
+
+  const Image artwork = image(canvas, Order::rgba, Alpha::straight);
+  Options erase, lock, behind;
+  erase.action = BlendAction::erase;
+  lock.action = BlendAction::alpha_lock;
+  behind.action = BlendAction::behind;
+  time("erase, both straight", artwork, layer, erase);
+  time("alpha lock, both straight", artwork, layer, lock);
+  time("behind, both straight", artwork, layer, behind);
+  time_call("an opaque color, onto a window", [&] { return blend_color(window, {10, 20, 30}); });
+  time_call("a color through a mask, onto a window", [&] { return blend_color(window, {10, 20, 30}, masked); });
 }

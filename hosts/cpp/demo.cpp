@@ -13,7 +13,7 @@ using Bytes = std::vector<std::uint8_t>;
 
 namespace {
 
-constexpr int width = 720, height = 400, side = 104;
+constexpr int width = 720, height = 516, side = 104;
 constexpr int stride = 4 * width + 64;  // The window's rows are padded.
 
 std::uint8_t level(double fraction) { return std::lround(255 * std::clamp(fraction, 0.0, 1.0)); }
@@ -49,8 +49,7 @@ Bytes paint_wheel() {
 }
 
 // Where a drawing program would redraw the rectangle that changed, this prints it.
-void paste(const char *what, const Image &window, const ConstImage &layer, const Options &options) {
-  const Result result = blend(window, layer, options);
+void report(const char *what, const Result &result) {
   if (!result) {
     std::fprintf(stderr, "%s was refused, with status %d\n", what, int(result.status));
     std::exit(1);
@@ -58,6 +57,50 @@ void paste(const char *what, const Image &window, const ConstImage &layer, const
   const Rect &rect = result.changed;
   std::printf("%-16s changed %" PRId64 " x %" PRId64 " at (%" PRId64 ", %" PRId64 ")\n", what,
               rect.width, rect.height, rect.x, rect.y);
+}
+
+void paste(const char *what, const Image &window, const ConstImage &layer, const Options &options) {
+  report(what, blend(window, layer, options));
+}
+
+// Returns a round brush with a soft edge, as a mask's levels.
+Bytes paint_brush(int size) {
+  Bytes levels;
+  for (int y = 0; y < size; y++) {
+    for (int x = 0; x < size; x++) {
+      levels.push_back(level((size / 2 - std::hypot(x + 0.5 - size / 2, y + 0.5 - size / 2)) / 6));
+    }
+  }
+  return levels;
+}
+
+// Tries each action on its own copy of the wheel, with one dab of a brush across the wheel's edge,
+// and shows the copies in a row.
+void show_tools(const Image &window) {
+  constexpr int size = 64;
+  const Bytes brush = paint_brush(size);
+  const std::pair<const char *, BlendAction> tools[] = {
+      {"brush", BlendAction::over},
+      {"eraser", BlendAction::erase},
+      {"alpha lock", BlendAction::alpha_lock},
+      {"behind", BlendAction::behind},
+  };
+
+  Options place;
+  place.to = {134, 398};
+  for (const auto &[name, action] : tools) {
+    Bytes pixels = paint_wheel();
+    const Image layer = {pixels.data(), pixels.size(), side, side, 4 * side, Order::rgba, Alpha::straight};
+    Options dab;
+    dab.action = action;
+    dab.mask = Mask{brush.data(), brush.size(), size, size, size, {side - size, 0}};
+    report(name, blend_color(layer, {20, 20, 60, 255}, dab));
+    paste("  and its layer", window, layer, place);
+    place.to.x += 116;
+  }
+
+  place.area = Rect{0, 0, side, side};
+  report("a filled square", blend_color(window, {255, 255, 255, 160}, place));
 }
 
 bool save(const char *path, const Bytes &pixels) {
@@ -107,7 +150,7 @@ int main(int argc, char **argv) {
   paste("through a mask", window, wheel, masked);
 
   Options astray;
-  astray.to = {-40, 320};
+  astray.to = {-40, height - 80};
   paste("off a corner", window, wheel, astray);
   astray.to = {INT64_MAX, INT64_MIN};
   paste("far away", window, wheel, astray);
@@ -119,6 +162,8 @@ int main(int argc, char **argv) {
   echo.to = {300, 270};
   echo.opacity = 110;
   paste("over itself", window, window, echo);
+
+  show_tools(window);
 
   if (save(argv[1], screen)) return 0;
   std::perror(argv[1]);
