@@ -122,21 +122,47 @@ pub spec fn Layers.top_alpha(self) -> Fraction {
 }
 
 pub spec fn Layers.bottom_alpha(self) -> Fraction { alpha_of(@recipe.destination, @bottom) }
-pub spec fn Layers.alpha(self) -> Fraction { composite_alpha(@top_alpha(), @bottom_alpha()) }
+
+// The alpha that the action leaves.
+pub spec fn Layers.alpha(self) -> Fraction {
+  (s, d) = (@top_alpha(), @bottom_alpha())
+  match @recipe.action {
+    :over => composite_alpha(s, d)
+    :erase => d.times(whole(1).minus(s))
+    :alpha_lock => d
+    :behind => composite_alpha(d, s)
+  }
+}
+
+// The color that the action leaves, times that alpha, given both layers' straight colors.
+pub spec fn Layers.premultiplied(self, upper: Fraction, lower: Fraction) -> Fraction {
+  (s, d) = (@top_alpha(), @bottom_alpha())
+  mixed = mix(@recipe.mode, upper, lower)
+  match @recipe.action {
+    :over => composite(s, d, upper, mixed, lower)
+    :erase => @alpha().times(lower)
+    :alpha_lock => @alpha().times(whole(1).minus(s).times(lower).plus(s.times(mixed)))
+    :behind => d.times(lower).plus(s.times(whole(1).minus(d)).times(upper))
+  }
+}
 
 // Returns the exact value to store for a channel whose levels are `top` and `bottom`.
 pub spec fn Layers.color(self, top: Int, bottom: Int) -> Fraction {
   opaque
   upper = color_of(@recipe.source, @top, top)
   lower = color_of(@recipe.destination, @bottom, bottom)
-  color = composite(@top_alpha(), @bottom_alpha(), upper, mix(@recipe.mode, upper, lower), lower)
+  color = @premultiplied(upper, lower)
   if @recipe.destination.alpha is :premultiplied { color } else { color.over(@alpha()) }
 }
 
 // The pixel `after` is what the formula says that the layers should give.
 pub spec fn Layers.give(self, after: u32) -> Bool {
   opaque
-  if @top_alpha().equals(0, 1) or nearest_level(@alpha()) == 0 { return after == @bottom }
+  if @top_alpha().equals(0, 1) { return after == @bottom }
+  if nearest_level(@alpha()) == 0 {
+    is_wiped = @recipe.action is :erase and not @bottom_alpha().equals(0, 1)
+    return after == if is_wiped { 0 } else { @bottom }
+  }
 
   Format { order, alpha } = @recipe.destination
   top = channels_of(@recipe.source.order, @top)

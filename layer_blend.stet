@@ -1,5 +1,5 @@
 // Blends one rectangle of pixels onto another, in place.
-import ./colors { keeps_format }
+import ./colors { erases_opaque, keeps_format }
 import ./fill { Fill, fill_run }
 import ./geometry { Layout, Rect }
 import ./overlap { blend_run_within }

@@ -1,10 +1,10 @@
 // How a pixel is stored, and what blending does to one.
 import masks
 import ./colors {
-  Channels, Layers, alpha_of, channels_of, color_of, composite, coverage_for, is_near, keeps_format,
-  mix, nearest_level, of_255,
+  Channels, Layers, alpha_of, channels_of, color_of, coverage_for, erases_opaque, is_near,
+  keeps_format, mix, nearest_level, of_255,
 }
-import ./fraction { Fraction, adds, restates, whole }
+import ./fraction { Fraction, adds, distributes, restates, whole }
 
 part block, proofs/channels, proofs/formula, proofs/modes, proofs/shortcuts
 
@@ -110,6 +110,13 @@ inline fn blended_alpha(action: Action, top: Level, bottom: Level, coverage: Lev
 // Returns the color of the part of a pixel that `top` covers, times the alpha that the action
 // leaves there, out of 255³.
 inline fn covered(action: Action, mode: Mode, top: Ink, bottom: Ink) -> u32 {
+  claim result
+    <= 255 * top.alpha * match action {
+      :over | :behind => 255
+      :erase => 0
+      :alpha_lock => bottom.alpha
+    }
+
   match action {
     :over => top.amount * (255 - bottom.alpha) + mixed(mode, top, bottom)
     :erase => 0
@@ -126,7 +133,7 @@ inline fn blended_amount(
   bottom: Ink,
   coverage: Level,
 ) -> u32 {
-  claim result <= 255 * blended_alpha(action, top.alpha, bottom.alpha, coverage)
+  claim result <= 255 * blended_alpha(action, top.alpha, bottom.alpha, coverage) by { cases action }
   claim result
     == covered(action, mode, top, bottom) * coverage
       + bottom.amount * (65_025 - top.alpha * coverage)
@@ -192,6 +199,20 @@ pub proof fn order_makes_no_difference(
   finds_channels(one.destination.order, bottom)
   finds_channels(other.source.order, other_top)
   finds_channels(other.destination.order, other_bottom)
+
+  // Both read the same alphas and the same inks, and do the same arithmetic on them.
+  spec (a, b) = (one.source.order, one.destination.order)
+  spec (c, d) = (other.source.order, other.destination.order)
+  prove one.source.alpha_of(top) == other.source.alpha_of(other_top)
+  prove one.destination.alpha_of(bottom) == other.destination.alpha_of(other_bottom)
+  prove one.weight(top, bottom, coverage) == other.weight(other_top, other_bottom, coverage)
+  prove one.color(top, bottom, coverage, a.red, b.red)
+    == other.color(other_top, other_bottom, coverage, c.red, d.red)
+  prove one.color(top, bottom, coverage, a.green, b.green)
+    == other.color(other_top, other_bottom, coverage, c.green, d.green)
+  prove one.color(top, bottom, coverage, a.blue, b.blue)
+    == other.color(other_top, other_bottom, coverage, c.blue, d.blue)
+  prove channels_of(b, one.vanished(bottom)) == channels_of(d, other.vanished(other_bottom))
   blends_channels(one, top, bottom, coverage)
   blends_channels(other, other_top, other_bottom, coverage)
 }

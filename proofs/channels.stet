@@ -42,7 +42,8 @@ proof fn color_fits(
 spec fn Recipe.new_channels(self, top: u32, bottom: u32, coverage: Level) -> Channels {
   (from, to) = (@source.order, @destination.order)
   (was, alpha) = (channels_of(to, bottom), @new_alpha(top, bottom, coverage))
-  if @source.alpha_of(top) == 0 or coverage == 0 or alpha == 0 { return was }
+  if @source.alpha_of(top) == 0 or coverage == 0 { return was }
+  if alpha == 0 { return channels_of(to, @vanished(bottom)) }
   Channels {
     red: @color(top, bottom, coverage, from.red, to.red),
     green: @color(top, bottom, coverage, from.green, to.green),
@@ -68,6 +69,7 @@ proof fn blends_channels(recipe: Recipe, top: u32, bottom: u32, coverage: Level)
 }
 
 pub proof fn blend_keeps_format(recipe: Recipe, top: u32, bottom: u32, coverage: Level) {
+  require not erases_opaque(recipe)
   claim keeps_format(recipe.destination, bottom, recipe.blend(top, bottom, coverage))
 
   spec from = recipe.source.order

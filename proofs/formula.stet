@@ -1,4 +1,4 @@
-// Why `Recipe.blend`, in 32-bit integers, gives what the W3C's formula does in exact fractions.
+// Why `Recipe.blend`, in 32-bit integers, gives what each action's formula does in exact fractions.
 part of pixel
 
 proof fn reads_ink(format: Format, pixel: u32, shift: Shift) {
@@ -6,17 +6,27 @@ proof fn reads_ink(format: Format, pixel: u32, shift: Shift) {
   claim format.ink_of(pixel, shift).has_color(color_of(format, pixel, level_at(pixel, shift)))
 }
 
-// What `blended_amount` would give if `mixed` dropped no remainder, out of 255⁵.
-spec fn exact_amount(mode: Mode, top: Ink, bottom: Ink, coverage: Level) -> Int {
-  255 * top.amount * (255 - bottom.alpha) * coverage
-    + exact_mix(mode, top, bottom) * coverage
+// What `covered` would give if `mixed` dropped no remainder, out of 255⁴.
+spec fn exact_covered(action: Action, mode: Mode, top: Ink, bottom: Ink) -> Int {
+  only_top = 255 * top.amount * (255 - bottom.alpha)
+  match action {
+    :over => only_top + exact_mix(mode, top, bottom)
+    :erase => 0
+    :alpha_lock => exact_mix(mode, top, bottom)
+    :behind => only_top + 255 * bottom.amount * top.alpha
+  }
+}
+
+// The same for `blended_amount`, out of 255⁵.
+spec fn exact_amount(action: Action, mode: Mode, top: Ink, bottom: Ink, coverage: Level) -> Int {
+  exact_covered(action, mode, top, bottom) * coverage
     + 255 * bottom.amount * (65_025 - top.alpha * coverage)
 }
 
 const fifth_power = 255 * 255 * 255 * 255 * 255
 
 proof fn composites(
-  mode: Mode,
+  layers: Layers,
   top: Ink,
   bottom: Ink,
   coverage: Level,
@@ -25,12 +35,14 @@ proof fn composites(
 ) {
   spec a = of_255(top.alpha).times(of_255(coverage))
   spec b = of_255(bottom.alpha)
+  spec mode = layers.recipe.mode
   spec both = mix(mode, upper, lower)
 
   require top.has_color(upper), bottom.has_color(lower)
+  require layers.top_alpha() == a, layers.bottom_alpha() == b
 
-  claim composite(a, b, upper, both, lower)
-    .equals(exact_amount(mode, top, bottom, coverage), fifth_power)
+  claim layers.premultiplied(upper, lower)
+    .equals(exact_amount(layers.recipe.action, mode, top, bottom, coverage), fifth_power)
 
   mixes(mode, top, bottom, upper, lower)
   spec first = a.times(whole(1).minus(b)).times(upper)
@@ -44,21 +56,37 @@ proof fn composites(
   prove first.equals(x, fifth_power)
   prove second.equals(y, fifth_power)
   prove third.equals(z, fifth_power)
-  adds(first, second, x, y, fifth_power)
+  match layers.recipe.action {
+    :over => {
+      adds(first, second, x, y, fifth_power)
+      adds(first.plus(second), third, x + y, z, fifth_power)
+    }
+    :erase => {}
+    :alpha_lock => {
+      adds(third, second, z, y, fifth_power)
+      distributes(b, whole(1).minus(a).times(lower), a.times(both), z, y, fifth_power)
+    }
+    :behind => adds(b.times(lower), first, 255 * 65_025 * bottom.amount, x, fifth_power)
+  }
 }
 
 // The remainder that `mixed` drops is under a hundredth of a level, however faint the pixel is.
-proof fn amount_is_near(mode: Mode, top: Ink, bottom: Ink, coverage: Level) {
-  spec weight = blended_alpha(:over, top.alpha, bottom.alpha, coverage)
-  spec error = 255 * blended_amount(:over, mode, top, bottom, coverage)
-    - exact_amount(mode, top, bottom, coverage)
+proof fn amount_is_near(action: Action, mode: Mode, top: Ink, bottom: Ink, coverage: Level) {
+  spec weight = blended_alpha(action, top.alpha, bottom.alpha, coverage)
+  spec error = 255 * blended_amount(action, mode, top, bottom, coverage)
+    - exact_amount(action, mode, top, bottom, coverage)
 
   require weight > 0
 
   claim 100 * error.abs() < 255 * weight
 
-  // There's only a remainder if the bottom pixel has some alpha, and then the weight is large.
-  prove if bottom.alpha > 0 { weight >= 65_025 and error.abs() <= 510 * 255 }
+  // There's only a remainder if the action mixes and the bottom pixel has some alpha, and then the
+  // weight is large.
+  match action {
+    :over => prove if bottom.alpha > 0 { weight >= 65_025 and error.abs() <= 510 * 255 }
+    :alpha_lock => prove weight >= 65_025 and error.abs() <= 510 * 255
+    :erase | :behind => prove error == 0
+  }
 }
 
 // Rounding adds up to half a level to that.
@@ -107,24 +135,23 @@ proof fn color_is_near(
   spec lower = color_of(recipe.destination, bottom, level_at(bottom, to))
   spec top_ink = recipe.source.ink_of(top, from)
   spec bottom_ink = recipe.destination.ink_of(bottom, to)
-  spec exact = exact_amount(recipe.mode, top_ink, bottom_ink, coverage)
-  spec color = composite(
-    layers.top_alpha(),
-    layers.bottom_alpha(),
-    upper,
-    mix(recipe.mode, upper, lower),
-    lower,
-  )
+  spec exact = exact_amount(recipe.action, recipe.mode, top_ink, bottom_ink, coverage)
+  spec color = layers.premultiplied(upper, lower)
   spec divisor = if recipe.destination.alpha is :premultiplied { 16_581_375 } else { weight }
 
   // Both inks stand for the straight colors that the formula takes.
   reads_ink(recipe.source, top, from)
   reads_ink(recipe.destination, bottom, to)
-  composites(recipe.mode, top_ink, bottom_ink, coverage, upper, lower)
+  composites(layers, top_ink, bottom_ink, coverage, upper, lower)
   finds_alpha(recipe, top, bottom, coverage)
   divides(color, layers.alpha(), exact, weight)
-  amount_is_near(recipe.mode, top_ink, bottom_ink, coverage)
-  rounds(value, exact, blended_amount(:over, recipe.mode, top_ink, bottom_ink, coverage), divisor)
+  amount_is_near(recipe.action, recipe.mode, top_ink, bottom_ink, coverage)
+  rounds(
+    value,
+    exact,
+    blended_amount(recipe.action, recipe.mode, top_ink, bottom_ink, coverage),
+    divisor,
+  )
 }
 
 pub proof fn blend_follows_formula(recipe: Recipe, top: u32, bottom: u32, coverage: Level) {

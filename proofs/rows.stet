@@ -12,6 +12,7 @@ spec fn will_change(paste: Paste, x: Int, y: Int) -> Bool {
 
 spec fn is_planned(paste: Paste, plan: Plan) -> Bool {
   is_sound(paste.request.destination, 4, paste.before.size)
+    and not erases_opaque(paste.request.recipe)
     and plan.is_for(paste.request, paste.mask, paste.before.size, paste.source.size)
 }
 
@@ -83,7 +84,8 @@ spec fn is_finished(paste: Paste, after: [u8], rect: Rect) -> Bool {
 
 proof fn begins(paste: Paste, plan: Plan, done: [Bool], destination_end: Int, source_end: Int) {
   require destination_end <= paste.before.size, source_end <= paste.source.size
-  require is_sound(paste.request.destination, 4, destination_end)
+  require is_sound(paste.request.destination, 4, destination_end),
+    not erases_opaque(paste.request.recipe)
   require plan.is_for(paste.request, paste.mask, destination_end, source_end)
   require done.size == plan.height, every row in 0..done.size { not done[row] }
   claim is_under_way(paste, plan, done, paste.before, nothing)
@@ -201,7 +203,7 @@ proof fn has_colors(paste: Paste, now: [u8]) {
   spec layout = paste.request.destination
   spec recipe = paste.request.recipe
 
-  require paste.is_drawn(now)
+  require paste.is_drawn(now), not erases_opaque(recipe)
 
   claim paste.follows_formula(now) and paste.keeps_formats(now)
 
