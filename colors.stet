@@ -27,6 +27,18 @@ pub spec fn keeps_format(format: Format, was: u32, now: u32) -> Bool {
   }
 }
 
+// What each action must never do, whatever its formula says.
+pub spec fn is_harmless(recipe: Recipe, was: u32, now: u32) -> Bool {
+  Format { order, alpha } = recipe.destination
+  (before, after) = (channels_of(order, was).alpha, channels_of(order, now).alpha)
+  match recipe.action {
+    :over => true
+    :erase => after <= before
+    :alpha_lock => after == before
+    :behind => now == was or (alpha is not :opaque and before < 255)
+  }
+}
+
 // There's no alpha to erase, so a call with this recipe has to be refused.
 pub spec fn erases_opaque(recipe: Recipe) -> Bool {
   recipe.action is :erase and recipe.destination.alpha is :opaque

@@ -1,9 +1,9 @@
 // Blends one rectangle of pixels onto another, in place.
-import ./colors { erases_opaque, keeps_format }
+import ./colors { erases_opaque, is_harmless, keeps_format }
 import ./fill { Fill, fill_run }
 import ./geometry { Layout, Rect }
 import ./overlap { blend_run_within }
-import ./pixel { blend_follows_formula, blend_keeps_format, coverage_of }
+import ./pixel { blend_follows_formula, blend_is_harmless, blend_keeps_format, coverage_of }
 import ./plan { Mask, Plan, Refusal, Request }
 import ./rules {
   Paste, address, has_pixel, holds, is_sound, is_transparent, is_true_reason, is_valid, reaches,
@@ -55,6 +55,7 @@ export fn blend(edit destination: [u8], source: [u8], request: Request, mask: Ma
   claim if succeeds { paste.ignores_transparent(destination) }
   claim if succeeds { paste.follows_formula(destination) }
   claim if succeeds { paste.keeps_formats(destination) }
+  claim if succeeds { paste.does_no_harm(destination) }
   claim if succeeds { paste.is_smallest(result, destination) }
 
   plan = request.plan(destination.size, source.size, mask) else return nothing
@@ -118,6 +119,7 @@ export fn blend_within(
   claim if succeeds { paste.ignores_transparent(memory) }
   claim if succeeds { paste.follows_formula(memory) }
   claim if succeeds { paste.keeps_formats(memory) }
+  claim if succeeds { paste.does_no_harm(memory) }
   claim if succeeds { paste.is_smallest(result, memory) }
 
   if not 0 <= destination_end <= memory.size { fail :bad_destination }

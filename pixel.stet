@@ -1,12 +1,12 @@
 // How a pixel is stored, and what blending does to one.
 import masks
 import ./colors {
-  Channels, Layers, alpha_of, channels_of, color_of, coverage_for, erases_opaque, is_near,
-  keeps_format, mix, nearest_level, of_255,
+  Channels, Layers, alpha_of, channels_of, color_of, coverage_for, erases_opaque, is_harmless,
+  is_near, keeps_format, mix, nearest_level, of_255,
 }
 import ./fraction { Fraction, adds, distributes, restates, whole }
 
-part block, proofs/channels, proofs/formula, proofs/modes, proofs/shortcuts
+part block, proofs/actions, proofs/channels, proofs/formula, proofs/modes, proofs/shortcuts
 
 // A channel's value, an alpha or a coverage, where 255 stands for 1.
 pub type Level = u32 where it <= 255
@@ -215,6 +215,13 @@ pub proof fn order_makes_no_difference(
   prove channels_of(b, one.vanished(bottom)) == channels_of(d, other.vanished(other_bottom))
   blends_channels(one, top, bottom, coverage)
   blends_channels(other, other_top, other_bottom, coverage)
+}
+
+// An opaque picture's alpha can't change anyway, so locking it makes no difference.
+pub proof fn lock_is_over_if_opaque(recipe: Recipe, top: u32, bottom: u32, coverage: Level) {
+  require recipe.destination.alpha is :opaque
+  claim recipe.doing(:alpha_lock).blend(top, bottom, coverage)
+    == recipe.doing(:over).blend(top, bottom, coverage)
 }
 
 // Returns one blended channel, as the destination stores it. With no alpha, there's no color.

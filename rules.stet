@@ -1,6 +1,6 @@
 // What a call has to do, pixel by pixel, with no clipping and no order of work. These definitions
 // are only for the claims in layer_blend.stet.
-import ./colors { Layers, coverage_for, erases_opaque, keeps_format }
+import ./colors { Layers, coverage_for, erases_opaque, is_harmless, keeps_format }
 import ./geometry { Layout, Rect }
 import ./pixel { Format }
 import ./plan { Mask, Refusal, Request }
@@ -169,6 +169,16 @@ pub spec fn Paste.keeps_formats(self, after: [u8]) -> Bool {
   every y in 0..@request.destination.height {
     every x in 0..@request.destination.width {
       keeps_format(@request.recipe.destination, @pixel(@before, x, y), @pixel(after, x, y))
+    }
+  }
+}
+
+// Alpha lock has changed no alpha, erasing has raised none, and painting behind has changed no
+// pixel that was fully opaque.
+pub spec fn Paste.does_no_harm(self, after: [u8]) -> Bool {
+  every y in 0..@request.destination.height {
+    every x in 0..@request.destination.width {
+      is_harmless(@request.recipe, @pixel(@before, x, y), @pixel(after, x, y))
     }
   }
 }

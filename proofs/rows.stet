@@ -79,6 +79,7 @@ spec fn is_finished(paste: Paste, after: [u8], rect: Rect) -> Bool {
     and paste.ignores_transparent(after)
     and paste.follows_formula(after)
     and paste.keeps_formats(after)
+    and paste.does_no_harm(after)
     and paste.is_smallest(rect, after)
 }
 
@@ -205,7 +206,7 @@ proof fn has_colors(paste: Paste, now: [u8]) {
 
   require paste.is_drawn(now), not erases_opaque(recipe)
 
-  claim paste.follows_formula(now) and paste.keeps_formats(now)
+  claim paste.follows_formula(now) and paste.keeps_formats(now) and paste.does_no_harm(now)
 
   prove every y in 0..layout.height {
     every x in 0..layout.width {
@@ -215,10 +216,12 @@ proof fn has_colors(paste: Paste, now: [u8]) {
           paste.pixel(paste.before, x, y),
           paste.pixel(now, x, y),
         )
+        and is_harmless(recipe, paste.pixel(paste.before, x, y), paste.pixel(now, x, y))
     }
   } by {
     spec coverage = coverage_of(paste.level(x, y), paste.request.opacity)
     blend_follows_formula(recipe, paste.top(x, y), paste.pixel(paste.before, x, y), coverage)
+    blend_is_harmless(recipe, paste.top(x, y), paste.pixel(paste.before, x, y), coverage)
     blend_keeps_format(recipe, paste.top(x, y), paste.pixel(paste.before, x, y), coverage)
   }
 }
