@@ -41,6 +41,20 @@ pub fn Fill.request(self) -> Request {
   }
 }
 
+// Every pixel of the run `was` has become what it should, under the pixel `top`.
+pub spec fn is_filled(
+  now: [u8],
+  was: [u8],
+  top: u32,
+  mask: [u8]?,
+  recipe: Recipe,
+  opacity: u8,
+) -> Bool {
+  every x in 0..now.size / 4 {
+    pixel_at(now, 4 * x) == blended(recipe, top, pixel_at(was, 4 * x), level_of(mask, x), opacity)
+  }
+}
+
 // Does what `blend_run` would if every pixel of the source were `top`. It puts a piece of such a
 // source on the stack, and uses that for each piece of the run.
 pub fn fill_run(
@@ -52,15 +66,42 @@ pub fn fill_run(
 ) -> Span? {
   require destination.size % 4 == 0
   require if mask is some(levels) { 4 * levels.size == destination.size }
+  claim is_filled(destination, old destination, top, mask, recipe, opacity)
+  claim is_change(result, destination, old destination, destination.size / 4)
 
   width = destination.size / 4
   var piece = [u8(0); 4 * piece_width], x: Size = 0, changed: Span? = none
-  for i in 0..min(piece_width, width) { piece.store_le32(4 * i, top) }
+  for i in 0..min(piece_width, width) {
+    invariant every j in 0..i { pixel_at(piece, 4 * j) == top }
+
+    piece.store_le32(4 * i, top)
+  }
+
   while x < width {
+    // The pixels before `x` are blended, the span fits them, and the rest are untouched.
+    invariant every i in 0..x {
+      pixel_at(destination, 4 * i)
+        == blended(recipe, top, pixel_at(old destination, 4 * i), level_of(mask, i), opacity)
+    }
+
+    invariant is_change(changed, destination, old destination, x)
+    invariant every i in 4 * x..destination.size { destination[i] == (old destination)[i] }
+
     count = min(piece_width, width - x)
     (start, size) = (4 * x, 4 * count)
     levels: [u8]? = if mask is some(all) { all[x..x + count] } else { none }
+    spec before = destination
+    prove every i in x..x + count {
+      pixel_at(before[start..start + size], 4 * (i - x)) == pixel_at(old destination, 4 * i)
+        and pixel_at(piece[..size], 4 * (i - x)) == top
+    }
+
     span = blend_run(edit destination[start..start + size], piece[..size], levels, recipe, opacity)
+    prove every i in 0..x { pixel_at(destination, 4 * i) == pixel_at(before, 4 * i) }
+    prove every i in x..x + count {
+      pixel_at(destination, 4 * i) == pixel_at(destination[start..start + size], 4 * (i - x))
+    }
+
     changed = joined(changed, span, x)
     x += count
   }

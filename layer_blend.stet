@@ -1,13 +1,13 @@
 // Blends one rectangle of pixels onto another, in place.
 import ./colors { erases_opaque, is_harmless, keeps_format }
-import ./fill { Fill, fill_run }
+import ./fill { Fill, fill_run, is_filled }
 import ./geometry { Layout, Rect }
 import ./overlap { blend_run_within }
 import ./pixel { blend_follows_formula, blend_is_harmless, blend_keeps_format, coverage_of }
 import ./plan { Mask, Plan, Refusal, Request }
 import ./rules {
-  Paste, address, has_pixel, holds, is_sound, is_transparent, is_true_reason, is_valid, reaches,
-  row_start,
+  Paste, address, has_pixel, holds, is_fault_of, is_sound, is_transparent, is_true_reason, is_valid,
+  reaches, row_start,
 }
 import ./run { Span, blend_run, blended, is_blended, is_change, level_of, pixel_at }
 
@@ -172,20 +172,49 @@ export fn blend_within(
 
 // Does what `blend` would do with a large enough straight picture of one color.
 export fn blend_color(edit destination: [u8], fill: Fill, mask: Mask?) -> Rect fails Refusal {
+  // These are `blend`'s claims too. proved.stet compares the two functions.
+  spec paste = Paste {
+    before: old destination,
+    source: old destination,
+    request: fill.request(),
+    mask,
+    color: fill.color.pixel(),
+  }
+
   claim never allocates
   claim terminates
+  claim fails == Refusal.all.any(reason => is_fault_of(reason, fill, mask, destination.size))
+  claim if fails reason { is_fault_of(reason, fill, mask, destination.size) }
+  claim if fails { destination == old destination }
+  claim if succeeds { paste.is_drawn(destination) }
+  claim if succeeds { paste.is_contained(destination) }
+  claim if succeeds { paste.ignores_transparent(destination) }
+  claim if succeeds { paste.follows_formula(destination) }
+  claim if succeeds { paste.keeps_formats(destination) }
+  claim if succeeds { paste.does_no_harm(destination) }
+  claim if succeeds { paste.is_smallest(result, destination) }
 
   (request, top) = (fill.request(), fill.color.pixel())
   plan = request.plan(destination.size, destination.size, mask) else return nothing
 
   size = 4 * plan.width
   var changed = nothing
+  spec var done = range_list(0, plan.height).map(_ => false)
+  proof begins(paste, plan, done, destination.size, destination.size)
   for row in 0..plan.height {
+    // `changed` fits the rows that are done, which are those above this one.
+    invariant is_under_way(paste, plan, done, destination, changed)
+    invariant done.size == plan.height and every r in 0..plan.height { done[r] == (r < row) }
+
+    spec was = destination
     to = plan.destination.at(row)
     levels = plan.levels(mask, row)
     span = fill_run(edit destination[to..to + size], top, levels, request.recipe, request.opacity)
+    proof advances(paste, plan, done, row, was, destination, levels, span, changed)
     changed = grown(changed, span, plan.x, plan.y + row)
+    spec done = done.with_item_at(row, true)
   }
 
+  proof finishes(paste, plan, done, destination, changed)
   changed
 }

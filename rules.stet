@@ -1,6 +1,7 @@
 // What a call has to do, pixel by pixel, with no clipping and no order of work. These definitions
 // are only for the claims in layer_blend.stet.
 import ./colors { Layers, coverage_for, erases_opaque, is_harmless, keeps_format }
+import ./fill { Fill }
 import ./geometry { Layout, Rect }
 import ./pixel { Format }
 import ./plan { Mask, Refusal, Request }
@@ -77,8 +78,27 @@ pub spec fn reaches(request: Request, mask: Mask?, x: Int, y: Int) -> Bool {
     and holds(request.area, source_x, source_y)
 }
 
-// One call's arguments, with the bytes of both pictures as they were before it.
-pub spec data Paste { before: [u8], source: [u8], request: Request, mask: Mask? }
+// The same as `is_true_reason`, for a color.
+pub spec fn is_fault_of(reason: Refusal, fill: Fill, mask: Mask?, size: Int) -> Bool {
+  match reason {
+    :bad_destination => not is_sound(fill.destination, 4, size)
+    :bad_source => false
+    :bad_mask => mask is some(m) and not is_sound(m.layout, 1, m.bytes.size)
+    :negative_size => (fill.area is some(area) and is_backward(area))
+      or (fill.clip is some(clip) and is_backward(clip))
+    :no_alpha_to_erase => fill.action is :erase and fill.format.alpha is :opaque
+  }
+}
+
+// One call's arguments, with the bytes of both pictures as they were before it. If there's a
+// `color`, every source pixel is that, and only the size of `source` counts.
+pub spec data Paste {
+  before: [u8],
+  source: [u8],
+  request: Request,
+  mask: Mask?,
+  color: u32? = none,
+}
 
 // The pixel (x, y) of the destination, if its buffer holds `bytes`.
 pub spec fn Paste.pixel(self, bytes: [u8], x: Int, y: Int) -> u32 {
@@ -87,6 +107,7 @@ pub spec fn Paste.pixel(self, bytes: [u8], x: Int, y: Int) -> u32 {
 
 // The source pixel that lands on (x, y).
 pub spec fn Paste.top(self, x: Int, y: Int) -> u32 {
+  if @color is some(color) { return color }
   Request { area, to, .. } = @request
   pixel_at(@source, address(@request.source, 4, x - to.x + area.x, y - to.y + area.y))
 }

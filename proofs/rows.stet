@@ -134,14 +134,26 @@ proof fn advances(
     0 <= from <= paste.source.size - size,
     y <= 1 << 56
   require every x in 0..plan.width { level_of(levels, x) == paste.level(plan.x + x, y) }
-  require is_blended(
-    now[to..to + size],
-    was[to..to + size],
-    paste.source[from..from + size],
-    levels,
-    paste.request.recipe,
-    paste.request.opacity,
-  )
+  require if paste.color is some(color) {
+    is_filled(
+      now[to..to + size],
+      was[to..to + size],
+      color,
+      levels,
+      paste.request.recipe,
+      paste.request.opacity,
+    )
+  } else {
+    is_blended(
+      now[to..to + size],
+      was[to..to + size],
+      paste.source[from..from + size],
+      levels,
+      paste.request.recipe,
+      paste.request.opacity,
+    )
+  }
+
   require is_change(span, now[to..to + size], was[to..to + size], plan.width)
   require every i in 0..now.size { to <= i < to + size or now[i] == was[i] }
 
@@ -152,7 +164,8 @@ proof fn advances(
   prove every x in plan.x..plan.x + plan.width {
     pixel_at(was[to..to + size], 4 * (x - plan.x)) == paste.pixel(paste.before, x, y)
       and pixel_at(now[to..to + size], 4 * (x - plan.x)) == paste.pixel(now, x, y)
-      and pixel_at(paste.source[from..from + size], 4 * (x - plan.x)) == paste.top(x, y)
+      and (paste.color else pixel_at(paste.source[from..from + size], 4 * (x - plan.x)))
+        == paste.top(x, y)
   }
 
   prove is_row_done(paste, plan, row, now, larger)
