@@ -78,13 +78,15 @@ pub fn fill_run(
   }
 
   while x < width {
-    // The pixels before `x` are blended, the span fits them, and the rest are untouched.
+    // The pixels before `x` are blended, and the span fits them.
     invariant every i in 0..x {
       pixel_at(destination, 4 * i)
         == blended(recipe, top, pixel_at(old destination, 4 * i), level_of(mask, i), opacity)
     }
 
     invariant is_change(changed, destination, old destination, x)
+
+    // The rest are untouched.
     invariant every i in 4 * x..destination.size { destination[i] == (old destination)[i] }
 
     count = min(piece_width, width - x)
@@ -98,9 +100,6 @@ pub fn fill_run(
 
     span = blend_run(edit destination[start..start + size], piece[..size], levels, recipe, opacity)
     prove every i in 0..x { pixel_at(destination, 4 * i) == pixel_at(before, 4 * i) }
-    prove every i in x..x + count {
-      pixel_at(destination, 4 * i) == pixel_at(destination[start..start + size], 4 * (i - x))
-    }
 
     changed = joined(changed, span, x)
     x += count

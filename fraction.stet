@@ -51,8 +51,3 @@ pub proof fn adds(a: Fraction, b: Fraction, a_n: Int, b_n: Int, d: Int) {
   require a.equals(a_n, d), b.equals(b_n, d)
   claim a.plus(b).equals(a_n + b_n, d)
 }
-
-pub proof fn distributes(k: Fraction, a: Fraction, b: Fraction, a_n: Int, b_n: Int, d: Int) {
-  require k.times(a).equals(a_n, d), k.times(b).equals(b_n, d)
-  claim k.times(a.plus(b)).equals(a_n + b_n, d)
-}

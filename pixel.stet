@@ -4,7 +4,7 @@ import ./colors {
   Channels, Layers, alpha_of, channels_of, color_of, coverage_for, erases_opaque, is_harmless,
   is_near, keeps_format, mix, nearest_level, of_255,
 }
-import ./fraction { Fraction, adds, distributes, restates, whole }
+import ./fraction { Fraction, adds, restates, whole }
 
 part block, proofs/actions, proofs/channels, proofs/formula, proofs/modes, proofs/shortcuts
 
@@ -205,6 +205,8 @@ pub proof fn order_makes_no_difference(
   spec (c, d) = (other.source.order, other.destination.order)
   prove one.source.alpha_of(top) == other.source.alpha_of(other_top)
   prove one.destination.alpha_of(bottom) == other.destination.alpha_of(other_bottom)
+
+  // So each channel comes out the same.
   prove one.weight(top, bottom, coverage) == other.weight(other_top, other_bottom, coverage)
   prove one.color(top, bottom, coverage, a.red, b.red)
     == other.color(other_top, other_bottom, coverage, c.red, d.red)

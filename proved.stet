@@ -120,10 +120,6 @@ proof fn same_bytes(a: Paste, b: Paste, one: [u8], other: [u8]) {
   }
 
   claim one == other
-
-  prove every y in 0..layout.height {
-    every x in 0..layout.width { 0 <= address(layout, 4, x, y) <= one.size - 4 }
-  }
 }
 
 proof fn same_rectangle(a: Paste, b: Paste, after: [u8], one: Rect, other: Rect) {

@@ -57,15 +57,9 @@ proof fn composites(
   prove second.equals(y, fifth_power)
   prove third.equals(z, fifth_power)
   match layers.recipe.action {
-    :over => {
-      adds(first, second, x, y, fifth_power)
-      adds(first.plus(second), third, x + y, z, fifth_power)
-    }
+    :over => adds(first.plus(second), third, x + y, z, fifth_power)
     :erase => {}
-    :alpha_lock => {
-      adds(third, second, z, y, fifth_power)
-      distributes(b, whole(1).minus(a).times(lower), a.times(both), z, y, fifth_power)
-    }
+    :alpha_lock => adds(third, second, z, y, fifth_power)
     :behind => adds(b.times(lower), first, 255 * 65_025 * bottom.amount, x, fifth_power)
   }
 }

@@ -159,7 +159,6 @@ proof fn advances(
 
   claim is_under_way(paste, plan, done.with_item_at(row, true), now, grown(rect, span, plan.x, y))
 
-  unfold is_under_way(paste, plan, done, was, rect)
   spec larger = grown(rect, span, plan.x, y)
   prove every x in plan.x..plan.x + plan.width {
     pixel_at(was[to..to + size], 4 * (x - plan.x)) == paste.pixel(paste.before, x, y)
