@@ -3,7 +3,8 @@
 Blends one rectangle of pixels onto another, in place, for a program in C++17. You keep your own
 buffers. It clips the rectangle, converts between channel orders and alpha conventions, applies a
 mask, an opacity and a blend mode in integer arithmetic, and returns the smallest rectangle that
-holds every changed pixel. It has no state and uses no heap.
+holds every changed pixel. It can also paint with a color, erase, lock the alpha and paint behind. It
+has no state and uses no heap.
 
 ```cpp
 #include <cstdio>
@@ -41,7 +42,42 @@ c++ example.cpp $link -o out/example && out/example
 c++ hosts/cpp/demo.cpp $link -o out/demo && out/demo out/demo.ppm
 ```
 
-The demo draws every mode, a mask, a paste off the canvas and a window over itself.
+The demo draws every mode, a mask, a paste off the canvas, a window over itself and each painting
+tool.
+
+## Painting tools
+`blend_color` takes a color in place of the source picture, with the same options. A color has no
+edges. With an `area`, it covers that width and height from `to`, whatever the area's own corner is.
+With none, it covers the whole destination, whatever `to` is. A mask or a `clip` still limits it.
+
+```cpp
+// One dab of a brush, whose shape is a mask of 32 x 32 levels.
+Options dab;
+dab.mask = Mask{brush.data(), brush.size(), 32, 32, 32, {x - 16, y - 16}};
+dab.action = BlendAction::alpha_lock;
+Result painted = blend_color(canvas, {200, 40, 40, 255}, dab);  // Red, green, blue, straight alpha
+
+// Cut a rectangle out.
+Options cut;
+cut.to = {10, 20};
+cut.area = Rect{0, 0, 64, 48};
+cut.action = BlendAction::erase;
+Result erased = blend_color(canvas, {0, 0, 0, 255}, cut);
+```
+
+`action` works for a picture or a color. Here s is the source's alpha, once the mask and the opacity
+have scaled it, and d is the destination's. Colors are straight, and are then stored in the
+destination's own convention.
+
+| Action | New alpha | New color | On an `opaque` destination |
+|-|-|-|-|
+| `over`, the default | s + d × (1 − s) | The W3C's, for the mode | It blends. |
+| `erase` | d × (1 − s) | As it was | It's refused, with `no_alpha_to_erase`. |
+| `alpha_lock` | d | (1 − s) × the old color + s × the mode's mix | It's the same as `over`. |
+| `behind` | d + s × (1 − d) | The average of the old color and the source's, weighted by d and s × (1 − d) | Nothing changes. |
+
+A pixel keeps all of its bytes where s is 0, or where its alpha byte was 0 and still is. One whose
+alpha byte is erased down to 0 becomes four zero bytes, so that nothing lingers in a saved file.
 
 ## What you can pass
 [hosts/cpp/layer_blend.hpp](hosts/cpp/layer_blend.hpp) is the whole interface.
@@ -51,14 +87,15 @@ The demo draws every mode, a mask, a paste off the canvas and a window over itse
 | Pixels | Four bytes, in the order `rgba`, `bgra`, `argb` or `abgr`, at any alignment and with any padding |
 | Alpha | `straight`, `premultiplied`, or `opaque`, whose fourth byte is ignored and keeps its value |
 | Modes | `normal`, `multiply`, `screen`, `overlay`, `hard_light`, `darken`, `lighten`, `difference`, `exclusion`, `add`, `subtract` |
+| Actions | `over`, `erase`, `alpha_lock`, `behind` |
 | Position | `area` of the source goes to `to`, inside an optional `clip`. Any 64-bit coordinates will do. |
 | Mask | One byte for each pixel, placed in the destination's coordinates. Nothing outside it is blended. |
 | Overlap | The source and the destination may overlap in any way, even with different strides. |
 
 A call is refused, with nothing changed, if a picture or the mask doesn't fit its buffer or has a
 stride shorter than its rows, if a width, a height or a stride is negative, if an enum has no such
-value, or if the mask's buffer overlaps the destination's (or that of a source that overlaps the
-destination).
+value (even a mode that the action doesn't use), if it would erase an opaque destination, or if the
+mask's buffer overlaps the destination's (or that of a source that overlaps the destination).
 
 **Each `size` has to be true,** since nothing can check it. Threads may call at the same time, as long
 as none of them changes a buffer that another is using.
@@ -69,18 +106,27 @@ through the same mapping, or the result may not be what a copy would have given.
 Xlib defines `Status` as a macro, so write `#undef Status` between its headers and this one.
 
 ## What's proved
-These hold for every input to the two functions in layer_blend.stet, which the C++ header calls.
-rules.stet and colors.stet have their exact terms.
+These hold for every input to the three functions in layer_blend.stet, which the C++ header calls.
+rules.stet, colors.stet and proved.stet have their exact terms.
 
 - A call always ends, never panics and never allocates.
-- It's refused exactly when a layout is unsound or a size is negative, and then nothing changes.
-  The reason that it gives is a true one. If there are several, it may be any of them.
+- It's refused exactly when a layout is unsound, a size is negative or it would erase an opaque
+  destination, and then nothing changes. The reason that it gives is a true one. If there are
+  several, it may be any of them.
 - Each pixel that the request reaches is blended once, from the right source pixel and mask level.
   Every other byte keeps its value, including padding.
-- Each color is within 0.51 of a level of what the W3C's formula gives in exact fractions, and each
-  new alpha is the nearest level. That's for every mode, channel order and alpha convention. The
-  formula includes the cases that NOTES.md decides: the mask's level times the opacity is rounded to
-  the nearest level first, and a pixel whose alpha would round to 0 keeps its bytes.
+- Each color is within 0.51 of a level of what the action's formula gives in exact fractions, and
+  each new alpha is the nearest level. That's for every action, mode, channel order and alpha
+  convention. The formula includes the cases that NOTES.md decides: the mask's level times the
+  opacity is rounded to the nearest level first, and a pixel whose alpha would round to 0 keeps its
+  bytes, unless that alpha was just erased, when they're all 0.
+- Alpha lock never changes an alpha, erasing never raises one, and painting behind never changes a
+  fully opaque pixel.
+- Alpha lock gives an opaque picture's pixel the same bytes as `over` does (`lock_is_over_if_opaque`,
+  in pixel.stet).
+- A color gives exactly the bytes and the rectangle that a large enough straight picture of that
+  color would, in any channel order. Placing a color's area at `to` is done by the header, and is
+  only tested.
 - A fully transparent source pixel changes nothing.
 - An opaque picture's fourth byte keeps its value, and a premultiplied pixel that changes has no
   color above its alpha.
@@ -91,25 +137,25 @@ rules.stet and colors.stet have their exact terms.
   changed, it's all zeros.
 - The vector code gives the same bytes as the one-pixel function, `Recipe.blend`.
 
-The proofs stop at those two functions, and are about their Stet source. They take for granted that
+The proofs stop at those three functions, and are about their Stet source. They take for granted that
 each buffer has the size that's given, that no other thread changes it, and that the edited buffer
 overlaps no other argument.
 
 ## What's only tested
 - **The C++ header,** which every caller goes through. Random pastes, with every mix of options and
-  with and without overlap, are compared with a model that works a pixel at a time. Others have bad
-  arguments, and have to be refused for a true reason, with nothing changed. They use all 64 bits
-  of every coordinate, width, height and stride.
+  with and without overlap, or of a color, are compared with a model that works a pixel at a time.
+  Others have bad arguments, and have to be refused for a true reason, with nothing changed. They
+  use all 64 bits of every coordinate, width, height and stride.
 - **The checks that are made at run time,** before a proved function starts. On every call, the
   header finds overlapping buffers, refuses an overlapping mask, and gives a size of 0 to a null
   pointer, or to a buffer that's too large to exist. The C entry point that Stet generates refuses
   unknown enum values.
 - **The machine code.** The built library is compared with the formulas in floating point, on every
-  pair of alphas, in every mode and alpha convention. On x86-64 its vector code has three versions,
-  for AVX-512, AVX2 and SSE4, and all of the C++ tests run on each one that the machine can run. The
-  SSE version is forced, on a newer processor. No other kind of processor has been tried, and no
-  compiler but gcc.
-- **That colors.stet has the W3C's formulas.** The code that's proved to follow it also agrees with
+  pair of alphas, for every action and alpha convention, and every mode that the action uses. On
+  x86-64 its vector code has three versions, for AVX-512, AVX2 and SSE4, and all of the C++ tests
+  run on each one that the machine can run. The SSE version is forced, on a newer processor. No
+  other kind of processor has been tried, and no compiler but gcc.
+- **That colors.stet has the right formulas.** The code that's proved to follow it also agrees with
   two other statements of them, and with examples that were worked out by hand.
 - **That padding isn't even read, or rewritten with the same value.** Tests put an inaccessible page
   next to each row.
@@ -129,3 +175,8 @@ With only AVX2 they're about half as long again.
 | The same through a mask | 15 |
 | Multiply, onto a window | 21 |
 | Overlay, with both layers translucent and straight | 36 |
+| An opaque color onto a window | 4 |
+| A color through a mask, onto a window | 14 |
+| Erase, with both layers translucent and straight | 21 |
+| Alpha lock, with the same layers | 25 |
+| Behind, with the same layers | 28 |
