@@ -5,6 +5,11 @@ pub data Point { x: Int, y: Int }
 // The pixels from (x, y) up to, but not including, (x + width, y + height). y grows downward.
 pub data Rect { x: Int, y: Int, width: Int, height: Int }
 
+// The ways in which a rectangle of pixels is mirrored, inside its own edges.
+pub data Flip { left_right: Bool = false, top_bottom: Bool = false }
+
+pub fn Flip.is_any(self) -> Bool { @left_right or @top_bottom }
+
 // Where a picture's pixels are in its buffer. The top left pixel is `offset` bytes in, and each row
 // starts `stride` bytes after the one above it. The last row doesn't need its padding.
 pub data Layout { width: Int, height: Int, stride: Int, offset: Int = 0 }

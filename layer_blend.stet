@@ -1,6 +1,7 @@
 // Blends one rectangle of pixels onto another, in place.
 import ./colors { erases_opaque, is_harmless, keeps_format }
 import ./fill { Fill, fill_run, is_filled }
+import ./flip { blend_run_reversed }
 import ./geometry { Layout, Rect }
 import ./overlap { blend_run_within }
 import ./pixel { blend_follows_formula, blend_is_harmless, blend_keeps_format, coverage_of }
@@ -60,6 +61,7 @@ export fn blend(edit destination: [u8], source: [u8], request: Request, mask: Ma
 
   plan = request.plan(destination.size, source.size, mask) else return nothing
 
+  Request { recipe, opacity, .. } = request
   size = 4 * plan.width
   var changed = nothing
   spec var done = range_list(0, plan.height).map(_ => false)
@@ -71,15 +73,14 @@ export fn blend(edit destination: [u8], source: [u8], request: Request, mask: Ma
     invariant done.size == plan.height and every r in 0..plan.height { done[r] == (r < row) }
 
     spec was = destination
-    (to, from) = (plan.destination.at(row), plan.source.at(row))
-    levels = plan.levels(mask, row)
-    span = blend_run(
-      edit destination[to..to + size],
-      source[from..from + size],
-      levels,
-      request.recipe,
-      request.opacity,
-    )
+    (to, from) = (plan.destination.at(row), plan.source.at(plan.source_row(row)))
+    (run, levels) = (source[from..from + size], plan.levels(mask, row))
+    span = if plan.flip.left_right {
+      blend_run_reversed(edit destination[to..to + size], run, levels, recipe, opacity)
+    } else {
+      blend_run(edit destination[to..to + size], run, levels, recipe, opacity)
+    }
+
     proof advances(paste, plan, done, row, was, destination, levels, span, changed)
     changed = grown(changed, span, plan.x, plan.y + row)
     spec done = done.with_item_at(row, true)
@@ -125,6 +126,7 @@ export fn blend_within(
   if not 0 <= destination_end <= memory.size { fail :bad_destination }
   if not 0 <= source_end <= memory.size { fail :bad_source }
   plan = request.plan(destination_end, source_end, mask) else return nothing
+  if plan.flip.is_any() { fail :unflippable_overlap }
 
   // As in memmove, the rows that move toward the start of memory go first to last, and the rest go
   // last to first. If the strides differ there may be some of each. Neither kind can then land on

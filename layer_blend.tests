@@ -1,6 +1,6 @@
 import random
 import ./fill { Color }
-import ./geometry { Layout, Point }
+import ./geometry { Flip, Layout, Point }
 import ./model
 import ./pixel { Action, Format, Mode, Recipe }
 import ./run { piece_width }
@@ -8,6 +8,10 @@ import ./scenes { any_bytes, any_layout, any_point, any_request, size_of }
 
 const straight = Format { order: :rgba, alpha: :straight }
 const normal = Recipe { source: straight, destination: straight, mode: :normal }
+
+const left_right = Flip { left_right: true }
+const top_bottom = Flip { top_bottom: true }
+const both_ways = Flip { left_right: true, top_bottom: true }
 
 // Returns a request for all of a picture to go onto another of the same layout.
 fn whole(layout: Layout) -> Request {
@@ -60,7 +64,8 @@ test "a paste from and to anywhere at all agrees with the model" (
   clip: Rect?,
 ) {
   var rng = random.new(1)
-  request = Request { ..whole(Layout { width: 5, height: 4, stride: 24 }), area, to, clip }
+  flip = each(Flip {}, left_right, top_bottom, both_ways)
+  request = Request { ..whole(Layout { width: 5, height: 4, stride: 24 }), area, to, clip, flip }
   (source, before) = (any_bytes(edit rng, 92), List.filled(92, u8(7)))
   if [area, clip else area].all(rect => rect.width >= 0 and rect.height >= 0) {
     expect_model(before, source, request)
@@ -96,6 +101,45 @@ test "a source that's a byte short is refused before any row is blended" {
   request = whole(Layout { width: 1, height: 2, stride: 4 })
   expect blend(edit canvas, [u8(255); 7], request, none) fails :bad_source
   expect canvas.all(byte => byte == 7)
+}
+
+fn grays(levels: [u8]) -> List<u8> {
+  List.filled_by(4 * levels.size, i => if i % 4 == 3 { 255 } else { levels[i / 4] })
+}
+
+test "a picture is flipped either way, or both" {
+  (flip, expected) = each(
+    (left_right, grays([3, 2, 1, 6, 5, 4])),
+    (top_bottom, grays([4, 5, 6, 1, 2, 3])),
+    (both_ways, grays([6, 5, 4, 3, 2, 1])),
+  )
+
+  request = Request { ..whole(Layout { width: 3, height: 2, stride: 12 }), flip }
+  var canvas = grays([0; 6])
+  expect blend(edit canvas, grays([1, 2, 3, 4, 5, 6]), request, none) == request.area
+  expect canvas == expected
+}
+
+test "a flipped paste agrees with the model" (seed: u64, recipe: Recipe, is_masked: Bool) {
+  var rng = random.new(seed)
+  flip = each(left_right, top_bottom, both_ways)
+  request = Request { ..any_request(edit rng, recipe), flip }
+  layout = any_layout(edit rng, 1)
+  bytes = any_bytes(edit rng, size_of(layout, 1))
+  mask = Mask { bytes, layout, at: any_point(edit rng) }
+  canvas = any_bytes(edit rng, size_of(request.destination, 4))
+  source = any_bytes(edit rng, size_of(request.source, 4))
+  expect_model(canvas, source, request, if is_masked { mask } else { none })
+}
+
+test "a row of several pieces is flipped as a whole, and its mask isn't" {
+  var rng = random.new(5)
+  width = each(piece_width, piece_width + 1, 2 * piece_width + 21)
+  layout = Layout { width, height: 2, stride: 9 * piece_width }
+  request = Request { ..whole(layout), flip: both_ways }
+  (canvas, bytes) =
+    (any_bytes(edit rng, size_of(layout, 4)), any_bytes(edit rng, size_of(layout, 4)))
+  expect_model(canvas, bytes, request, Mask { bytes, layout, at: request.to })
 }
 
 // The model reads from a copy of the memory as it was.

@@ -94,14 +94,16 @@ fn locate(layout: Layout, pixel_size: Int, x: i128, y: i128) -> Int? {
 
 // Asks of each pixel of the destination whether the request reaches it, and so does no clipping.
 pub fn blend(edit destination: [u8], source: [u8], request: Request, mask: Mask?) -> Rect {
-  Request { area, to, .. } = request
+  Request { area, to, flip, .. } = request
   var columns = List<Int>(), rows = List<Int>()
   for y in 0..request.destination.height {
     for x in 0..request.destination.width {
       if not is_in(Rect { ..area, x: to.x, y: to.y }, x, y) { continue }
       if request.clip is some(clip) and not is_in(clip, x, y) { continue }
 
-      (source_x, source_y) = (i128(area.x) + (x - to.x), i128(area.y) + (y - to.y))
+      (across, down) = (x - to.x, y - to.y)
+      source_x = i128(area.x) + if flip.left_right { area.width - 1 - across } else { across }
+      source_y = i128(area.y) + if flip.top_bottom { area.height - 1 - down } else { down }
       from = locate(request.source, 4, source_x, source_y) else continue
       at = locate(request.destination, 4, x, y) else panic("it's in the destination")
       var coverage = Int(request.opacity)

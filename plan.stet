@@ -1,11 +1,12 @@
 // Checks a caller's request and clips it, before any pixel is touched.
-import ./geometry { Layout, Point, Rect }
+import ./geometry { Flip, Layout, Point, Rect }
 import ./pixel { Recipe }
 import ./rules { address, is_sound, is_true_reason, is_valid, reaches, row_start }
 
 // Asks for the source's pixels in `area` to be blended onto the destination, with the top left
 // corner of `area` at `to`. Any part of it may be off either picture. If there's a `clip`, only the
-// destination's pixels inside that are blended.
+// destination's pixels inside that are blended. `flip` mirrors the area before any of it is cut
+// off.
 pub data Request {
   source: Layout,
   destination: Layout,
@@ -14,6 +15,7 @@ pub data Request {
   clip: Rect? = none,
   recipe: Recipe,
   opacity: u8 = 255,
+  flip: Flip = Flip {},
 }
 
 // One byte for each pixel, from 0, which hides the source, to 255, which shows it in full. The
@@ -22,7 +24,13 @@ pub data Request {
 pub data Mask { bytes: [u8], layout: Layout, at: Point }
 
 // Why a call was refused.
-pub type Refusal = bad_destination | bad_source | bad_mask | negative_size | no_alpha_to_erase
+pub type Refusal =
+  | bad_destination
+  | bad_source
+  | bad_mask
+  | negative_size
+  | no_alpha_to_erase
+  | unflippable_overlap
 
 // Where the clipped rectangle's rows are in one buffer.
 pub data Rows { start: Size, stride: Int }
@@ -66,8 +74,16 @@ pub data Plan {
   width: Size,
   height: Size,
   destination: Rows,
-  source: Rows,
+  source: Rows,  // These are as the source has them, before they're flipped.
   mask: Rows = Rows { start: 0, stride: 0 },  // This is unused if there's no mask.
+  flip: Flip,
+}
+
+// Returns which of the source's rows lands on `row`.
+pub inline fn Plan.source_row(self, row: Size) -> Size {
+  proved require row < @height
+
+  if @flip.top_bottom { @height - 1 - row } else { row }
 }
 
 // The plan has just the pixels that the request reaches, and finds each of them in each buffer.
@@ -123,6 +139,15 @@ inline fn rows_from(layout: Layout, pixel_size: u8, x: Int, y: Int) -> Rows {
   Rows { start: layout.offset + y * layout.stride + x * pixel_size, stride: layout.stride }
 }
 
+// Returns how far the source's first edge is from the area's along one axis, once both are flipped.
+inline fn inset(area_start: Int, area_size: Int, source_size: Int, is_flipped: Bool) -> i128 {
+  if is_flipped {
+    i128(area_start) + i128(area_size) - i128(source_size)
+  } else {
+    -i128(area_start)
+  }
+}
+
 // Returns none if clipping leaves nothing to blend.
 pub fn Request.plan(self, destination_size: Size, source_size: Size, mask: Mask?) -> Plan?
     fails Refusal {
@@ -149,15 +174,20 @@ pub fn Request.plan(self, destination_size: Size, source_size: Size, mask: Mask?
   if @recipe.action is :erase and @recipe.destination.alpha is :opaque { fail :no_alpha_to_erase }
 
   // Everything is clipped in the destination's coordinates, where the source's corner is here.
-  source_x = i128(@to.x) - i128(@area.x)
-  source_y = i128(@to.y) - i128(@area.y)
+  source_x = i128(@to.x) + inset(@area.x, @area.width, @source.width, @flip.left_right)
+  source_y = i128(@to.y) + inset(@area.y, @area.height, @source.height, @flip.top_bottom)
+  source = @source.edges_at(source_x, source_y)
 
   var edges = @destination.edges_at(0, 0)
-    .intersect(@source.edges_at(source_x, source_y))
+    .intersect(source)
     .intersect(Rect { ..@area, x: @to.x, y: @to.y }.edges())
   if @clip is some(clip) { edges = edges.intersect(clip.edges()) }
   if mask is some(m) { edges = edges.intersect(m.layout.edges_at(m.at.x, m.at.y)) }
   if edges.is_empty() { return none }
+
+  // What's cut off the right of a flipped source is its own left, and likewise for the bottom.
+  from_x = Int(if @flip.left_right { source.right - edges.right } else { edges.left - source.left })
+  from_y = Int(if @flip.top_bottom { source.bottom - edges.bottom } else { edges.top - source.top })
 
   (x, y) = (Int(edges.left), Int(edges.top))
   var plan = Plan {
@@ -166,21 +196,13 @@ pub fn Request.plan(self, destination_size: Size, source_size: Size, mask: Mask?
     width: Int(edges.right) - x,
     height: Int(edges.bottom) - y,
     destination: rows_from(@destination, 4, x, y),
-    source: rows_from(@source, 4, Int(edges.left - source_x), Int(edges.top - source_y)),
+    source: rows_from(@source, 4, from_x, from_y),
+    flip: @flip,
   }
 
   if mask is some(m) { plan.mask = rows_from(m.layout, 1, x - m.at.x, y - m.at.y) }
   proof rows_lie(plan.destination, @destination, 4, x, y, plan.width, plan.height, destination_size)
-  proof rows_lie(
-    plan.source,
-    @source,
-    4,
-    x - @to.x + @area.x,
-    y - @to.y + @area.y,
-    plan.width,
-    plan.height,
-    source_size,
-  )
+  proof rows_lie(plan.source, @source, 4, from_x, from_y, plan.width, plan.height, source_size)
   proof if mask is some(m) {
     rows_lie(plan.mask, m.layout, 1, x - m.at.x, y - m.at.y, plan.width, plan.height, m.bytes.size)
   }

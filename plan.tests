@@ -45,6 +45,19 @@ test "huge numbers that cancel out still paste" {
   expect clipped(Request { ..paste, area, to: Point { x: -most + 10, y: 0 } }) == (1, 0, 4, 3, 0)
 }
 
+test "a flipped picture that's partly off the canvas loses its own far side" {
+  flipped = Request { ..paste, flip: Flip { left_right: true, top_bottom: true } }
+  expect clipped(Request { ..flipped, to: Point { x: -3, y: -1 } }) == (0, 0, 1, 2, 0)
+  expect clipped(Request { ..flipped, to: Point { x: 8, y: 7 } }) == (8, 7, 2, 1, 48)
+}
+
+test "the gap where an area is off the source is flipped too, however wide it is" {
+  area = Rect { x: 1, y: 0, width: most, height: 3 }
+  flipped = Request { ..paste, area, flip: Flip { left_right: true } }
+  expect clipped(flipped) is none
+  expect clipped(Request { ..flipped, to: Point { x: -most + 5, y: 0 } }) == (2, 0, 3, 3, 4)
+}
+
 test "a clip rectangle limits the paste" {
   clip = Rect { x: 1, y: 2, width: most, height: most }
   expect clipped(Request { ..paste, clip }) == (1, 2, 3, 1, 44)

@@ -12,7 +12,7 @@ import ./run { pixel_at }
 // only the fill's color. It's large enough to land on all of the destination that's in the fill's
 // area, and it lands on no more.
 spec fn is_picture_of(picture: Paste, fill: Fill) -> Bool {
-  Request { source, destination, area, to, clip, recipe, opacity } = picture.request
+  Request { source, destination, area, to, clip, recipe, opacity, .. } = picture.request
   color = Channels {
     red: fill.color.red,
     green: fill.color.green,

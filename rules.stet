@@ -62,6 +62,7 @@ pub spec fn is_true_reason(
     :negative_size =>
       is_backward(request.area) or (request.clip is some(clip) and is_backward(clip))
     :no_alpha_to_erase => erases_opaque(request.recipe)
+    :unflippable_overlap => false  // Only `blend_within` can have this reason.
   }
 }
 
@@ -82,7 +83,7 @@ pub spec fn reaches(request: Request, mask: Mask?, x: Int, y: Int) -> Bool {
 pub spec fn is_fault_of(reason: Refusal, fill: Fill, mask: Mask?, size: Int) -> Bool {
   match reason {
     :bad_destination => not is_sound(fill.destination, 4, size)
-    :bad_source => false
+    :bad_source | :unflippable_overlap => false
     :bad_mask => mask is some(m) and not is_sound(m.layout, 1, m.bytes.size)
     :negative_size => (fill.area is some(area) and is_backward(area))
       or (fill.clip is some(clip) and is_backward(clip))

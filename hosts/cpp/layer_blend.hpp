@@ -117,6 +117,9 @@ enum class Status {
   mask_overlaps,      // The mask's buffer overlaps the destination's, or a source's that does.
   bad_argument,       // An Order, Alpha, Mode or BlendAction isn't one of those above.
   no_alpha_to_erase,  // The action is `erase`, and the destination is `opaque`.
+  // A flip would read and blend the same bytes, through two pictures that don't line up, as with
+  // different strides. Two parts of one picture always line up.
+  unflippable_overlap,
 };
 
 struct [[nodiscard]] Result {
@@ -190,6 +193,7 @@ inline Status status_of(layer_blend_Refusal refusal) {
     case layer_blend_Refusal_bad_mask: return Status::bad_mask;
     case layer_blend_Refusal_negative_size: return Status::negative_size;
     case layer_blend_Refusal_no_alpha_to_erase: return Status::no_alpha_to_erase;
+    case layer_blend_Refusal_unflippable_overlap: return Status::unflippable_overlap;
   }
   __builtin_unreachable();
 }
