@@ -1,18 +1,19 @@
 // Blends one rectangle of pixels onto another, in place.
 import ./colors { erases_opaque, is_harmless, keeps_format }
 import ./fill { Fill, fill_run, is_filled }
-import ./flip { blend_run_reversed }
-import ./geometry { Layout, Rect }
+import ./flip { blend_run_reversed, copy_reversed }
+import ./geometry { Layout, Point, Rect }
 import ./overlap { blend_run_within }
+import ./pairing { Axis, shift_of }
 import ./pixel { blend_follows_formula, blend_is_harmless, blend_keeps_format, coverage_of }
 import ./plan { Mask, Plan, Refusal, Request }
 import ./rules {
   Paste, address, has_pixel, holds, is_fault_of, is_sound, is_transparent, is_true_reason, is_valid,
   reaches, row_start,
 }
-import ./run { Span, blend_run, blended, is_blended, is_change, level_of, pixel_at }
+import ./run { Span, blend_run, blended, is_blended, is_change, level_of, piece_width, pixel_at }
 
-part proofs/rows
+part flip_within, proofs/rows
 
 must not panic
 
@@ -91,8 +92,8 @@ export fn blend(edit destination: [u8], source: [u8], request: Request, mask: Ma
 }
 
 // Does what `blend` would do with a separate copy of the source, for two pictures that are both in
-// `memory`, however they overlap. Their offsets count from its start, and each has to fit before
-// its own end.
+// `memory`. Their offsets count from its start, and each has to fit before its own end. They may
+// overlap in any way, but for a flip they have to line up where they do.
 export fn blend_within(
   edit memory: [u8],
   destination_end: Int,
@@ -126,7 +127,10 @@ export fn blend_within(
   if not 0 <= destination_end <= memory.size { fail :bad_destination }
   if not 0 <= source_end <= memory.size { fail :bad_source }
   plan = request.plan(destination_end, source_end, mask) else return nothing
-  if plan.flip.is_any() { fail :unflippable_overlap }
+  if plan.flip.is_any() {
+    shift = shift_of(plan) else fail :unflippable_overlap
+    return flip_within(edit memory, plan, shift, request, mask)
+  }
 
   // As in memmove, the rows that move toward the start of memory go first to last, and the rest go
   // last to first. If the strides differ there may be some of each. Neither kind can then land on

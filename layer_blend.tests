@@ -1,9 +1,8 @@
 import random
 import ./fill { Color }
-import ./geometry { Flip, Layout, Point }
+import ./geometry { Flip, Layout }
 import ./model
 import ./pixel { Action, Format, Mode, Recipe }
-import ./run { piece_width }
 import ./scenes { any_bytes, any_layout, any_point, any_request, size_of }
 
 const straight = Format { order: :rgba, alpha: :straight }
@@ -155,6 +154,15 @@ fn expect_copy(edit rng: random.Rng, request: Request, mask: Mask? = none) {
       request,
       mask,
     ) fails :no_alpha_to_erase
+  } else if model.is_unflippable(request, mask) {
+    expect request.source != request.destination  // A picture always lines up with itself.
+    expect blend_within(
+      edit actual,
+      destination_end,
+      source_end,
+      request,
+      mask,
+    ) fails :unflippable_overlap
   } else {
     changed = blend_within(edit actual, destination_end, source_end, request, mask)
     expect changed == model.blend(edit expected, before, request, mask)
@@ -187,6 +195,48 @@ test "rows may cross, so that some move forward in memory and others back" {
     tight = Layout { ..loose, stride: 12, offset }
     expect_copy(edit rng, Request { ..whole(loose), destination: tight })
     expect_copy(edit rng, Request { ..whole(loose), source: tight })
+  }
+}
+
+test "a picture is flipped in place" {
+  (flip, expected) = each(
+    (left_right, grays([3, 2, 1, 6, 5, 4])),
+    (top_bottom, grays([4, 5, 6, 1, 2, 3])),
+    (both_ways, grays([6, 5, 4, 3, 2, 1])),
+  )
+
+  request = Request { ..whole(Layout { width: 3, height: 2, stride: 12 }), flip }
+  var memory = grays([1, 2, 3, 4, 5, 6])
+  expect blend_within(edit memory, 24, 24, request, none) == request.area
+  expect memory == expected
+}
+
+test "any part of a picture flips over any other as a copy would" (seed: u64, recipe: Recipe) {
+  var rng = random.new(seed)
+  request = any_request(edit rng, recipe)
+  flip = each(left_right, top_bottom, both_ways)
+  expect_copy(edit rng, Request { ..request, source: request.destination, flip })
+}
+
+test "a picture of several pieces to a row flips over itself, through a mask" {
+  var rng = random.new(6)
+  layout = Layout { width: 2 * piece_width + 21, height: 3, stride: 9 * piece_width }
+  to = Point { x: each(-piece_width - 1, -1, 0, 1, piece_width + 1), y: each(-1, 0, 1) }
+  flip = each(left_right, top_bottom, both_ways)
+  bytes = any_bytes(edit rng, size_of(layout, 1))
+  expect_copy(edit rng, Request { ..whole(layout), to, flip }, Mask { bytes, layout, at: to })
+}
+
+test "a flip is refused only where its pictures overlap and don't line up" {
+  var rng = random.new(7)
+  fixed = Layout { width: 3, height: 3, stride: each(12, 24), offset: 64 }
+  (stride, flip) = (each(12, 17, 24), each(left_right, top_bottom, both_ways))
+  for offset in 0..128 {
+    expect_copy(edit rng, Request {
+      ..whole(fixed),
+      source: Layout { ..fixed, stride, offset },
+      flip,
+    })
   }
 }
 

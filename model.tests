@@ -92,10 +92,13 @@ fn locate(layout: Layout, pixel_size: Int, x: i128, y: i128) -> Int? {
   layout.offset + Int(y) * layout.stride + Int(x) * pixel_size
 }
 
+// A pixel (x, y) of the destination, whose bytes start at `at`, and the source's that lands on it.
+data Landing { x: Int, y: Int, at: Int, source_x: Int, source_y: Int, from: Int, coverage: Int }
+
 // Asks of each pixel of the destination whether the request reaches it, and so does no clipping.
-pub fn blend(edit destination: [u8], source: [u8], request: Request, mask: Mask?) -> Rect {
+fn landings(request: Request, mask: Mask?) -> List<Landing> {
   Request { area, to, flip, .. } = request
-  var columns = List<Int>(), rows = List<Int>()
+  var all = List<Landing>()
   for y in 0..request.destination.height {
     for x in 0..request.destination.width {
       if not is_in(Rect { ..area, x: to.x, y: to.y }, x, y) { continue }
@@ -112,13 +115,48 @@ pub fn blend(edit destination: [u8], source: [u8], request: Request, mask: Mask?
         coverage = (F64(coverage) * F64(m.bytes[level_at]) / 255.0).round().to_int_clamped(0, 255)
       }
 
-      before = destination.load_le32(at)
-      after = request.recipe.blend(source.load_le32(from), before, u32(coverage))
-      destination.store_le32(at, after)
-      if after != before {
-        columns.push(x)
-        rows.push(y)
-      }
+      all.push(Landing {
+        x,
+        y,
+        at,
+        source_x: Int(source_x),
+        source_y: Int(source_y),
+        from,
+        coverage,
+      })
+    }
+  }
+
+  all
+}
+
+// Compares each pixel that a flip reads with each that it blends, if both are in one buffer.
+pub fn is_unflippable(request: Request, mask: Mask?) -> Bool {
+  if not request.flip.left_right and not request.flip.top_bottom { return false }
+  all = landings(request, mask)
+  by_address = Map.of(all, landing => (landing.at, landing))
+  var shifts = Set<(Int, Int)>()
+  for reader in all {
+    for gap in -3..=3 {
+      written = by_address.get(reader.from + gap) else continue
+      if gap != 0 { return true }
+      shifts.add((written.x - reader.source_x, written.y - reader.source_y))
+    }
+  }
+
+  shifts.size > 1
+}
+
+pub fn blend(edit destination: [u8], source: [u8], request: Request, mask: Mask?) -> Rect {
+  var columns = List<Int>(), rows = List<Int>()
+  for landing in landings(request, mask) {
+    Landing { x, y, at, from, coverage, .. } = landing
+    before = destination.load_le32(at)
+    after = request.recipe.blend(source.load_le32(from), before, u32(coverage))
+    destination.store_le32(at, after)
+    if after != before {
+      columns.push(x)
+      rows.push(y)
     }
   }
 
