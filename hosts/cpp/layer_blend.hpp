@@ -105,6 +105,10 @@ struct Options {
   Mode mode = Mode::normal;
   std::uint8_t opacity = 255;
   BlendAction action = BlendAction::over;
+  // These mirror `area` inside its own rectangle, before any clipping. The mask and `clip` aren't
+  // flipped, and a color looks the same either way.
+  bool flip_left_right = false;
+  bool flip_top_bottom = false;
 };
 
 // Any status but `ok` means that the call was refused, and changed nothing.
@@ -165,6 +169,7 @@ inline layer_blend_Request request_for(const Image &destination, const ConstImag
   request.recipe.mode = static_cast<layer_blend_Mode>(options.mode);
   request.recipe.action = static_cast<layer_blend_Action>(options.action);
   request.opacity = options.opacity;
+  request.flip = {options.flip_left_right, options.flip_top_bottom};
   return request;
 }
 
@@ -224,7 +229,8 @@ inline Result result_of(layer_blend_TryStatus ending, const layer_blend_RectOrRe
 }  // namespace detail
 
 // Blends `source` onto `destination`. Whatever falls outside either of them is left out. If they
-// overlap, the result is what a separate copy of the source would have given.
+// overlap, the result is what a separate copy of the source would have given. Only a flip can be
+// refused for that, and not between two parts of one picture: see `unflippable_overlap`.
 inline Result blend(const Image &destination, const ConstImage &source,
                     const Options &options = {}) noexcept {
   using namespace detail;

@@ -236,10 +236,115 @@ void a_color_is_opaque_by_default() {
   CHECK(blend_color(row(canvas), {1, 2, 3}) && canvas == (Bytes{1, 2, 3, 255}));
 }
 
+Options flipping(bool left_right, bool top_bottom, Point to = {}) {
+  Options options;
+  options.to = to;
+  options.flip_left_right = left_right;
+  options.flip_top_bottom = top_bottom;
+  return options;
+}
+
+Options left_right(Point to = {}) { return flipping(true, false, to); }
+Options top_bottom() { return flipping(false, true); }
+Options both_ways() { return flipping(true, true); }
+
+Bytes grays(const Bytes &levels) {
+  Bytes pixels;
+  for (std::uint8_t level : levels) pixels.insert(pixels.end(), {level, level, level, 255});
+  return pixels;
+}
+
+// Returns whether a black canvas of this width gets these levels of gray, and this rectangle.
+bool draws(const Image &from, const Options &options, int width, const Bytes &levels, const Rect &rect) {
+  Bytes canvas = grays(Bytes(levels.size(), 0));
+  return changed(blend(view(canvas, width, levels.size() / width), from, options), rect) && canvas == grays(levels);
+}
+
+void a_picture_is_flipped_either_way_or_both() {
+  Bytes layer = grays({1, 2, 3, 4, 5, 6});
+  CHECK(draws(view(layer, 3, 2), left_right(), 3, {3, 2, 1, 6, 5, 4}, {0, 0, 3, 2}));
+  CHECK(draws(view(layer, 3, 2), top_bottom(), 3, {4, 5, 6, 1, 2, 3}, {0, 0, 3, 2}));
+  CHECK(draws(view(layer, 3, 2), both_ways(), 3, {6, 5, 4, 3, 2, 1}, {0, 0, 3, 2}));
+}
+
+void an_edge_only_cuts_off_a_flipped_picture() {
+  Bytes layer = grays({1, 2, 3, 4});
+  CHECK(draws(row(layer), left_right({-1, 0}), 4, {3, 2, 1, 0}, {0, 0, 3, 1}));
+  CHECK(draws(row(layer), left_right({2, 0}), 4, {0, 0, 4, 3}, {2, 0, 2, 1}));
+}
+
+void a_gap_in_the_area_is_flipped_too() {
+  Bytes layer = grays({1, 2, 3, 4});
+  Options options = top_bottom();
+  options.area = Rect{0, 2, 1, 4};
+  CHECK(draws(view(layer, 1, 4), options, 1, {0, 0, 4, 3}, {0, 2, 1, 2}));
+}
+
+void the_mask_and_the_clip_are_not_flipped() {
+  Bytes layer = grays({10, 20, 30, 40}), levels = {255, 0, 51, 255};
+  Options options = left_right();
+  options.mask = Mask{levels.data(), levels.size(), 4, 1, 4};
+  options.clip = Rect{0, 0, 3, 1};
+  CHECK(draws(row(layer), options, 4, {40, 0, 4, 0}, {0, 0, 3, 1}));
+}
+
+void a_flipped_picture_erases() {
+  Bytes canvas = grays({9, 9, 9}), layer = {1, 2, 3, 255, 1, 2, 3, 51, 1, 2, 3, 0};
+  Options options = left_right();
+  options.action = BlendAction::erase;
+  CHECK(changed(blend(row(canvas), row(layer), options), {1, 0, 2, 1}));
+  CHECK(canvas == (Bytes{9, 9, 9, 255, 9, 9, 9, 204, 0, 0, 0, 0}));
+}
+
+void a_flip_moves_whole_pixels() {
+  Bytes canvas = grays({0, 0}), layer = {1, 2, 3, 255, 4, 5, 6, 255};
+  Image to = row(canvas);
+  to.order = Order::bgra;
+  CHECK(changed(blend(to, row(layer), left_right()), {0, 0, 2, 1}));
+  CHECK(canvas == (Bytes{6, 5, 4, 255, 3, 2, 1, 255}));
+}
+
+void the_largest_area_is_flipped() {
+  Bytes layer = grays({1, 2, 3});
+  Options wide = left_right(), tall = top_bottom();
+  wide.area = Rect{0, 0, most, 1};
+  tall.area = Rect{0, 0, 1, most};
+  CHECK(draws(row(layer), wide, 4, {0, 0, 0, 0}, {}));
+  wide.to.x = tall.to.y = least + 4;
+  CHECK(draws(row(layer), wide, 4, {3, 2, 1, 0}, {0, 0, 3, 1}));
+  CHECK(draws(view(layer, 1, 3), tall, 1, {3, 2, 1, 0}, {0, 0, 1, 3}));
+}
+
+void a_flip_makes_no_difference_to_a_color() {
+  for (Options options : {Options{}, both_ways()}) {
+    Bytes canvas = grays({0, 0, 0, 0}), levels = {255, 255, 51, 255};
+    options.to = {1, 0};
+    options.area = Rect{5, 5, 2, 1};
+    options.mask = Mask{levels.data(), levels.size(), 4, 1, 4};
+    CHECK(changed(blend_color(row(canvas), {50, 50, 50, 255}, options), {1, 0, 2, 1}));
+    CHECK(canvas == grays({0, 50, 10, 0}));
+  }
+}
+
+void a_flip_refuses_pictures_that_do_not_line_up() {
+  Bytes memory = grays({1, 2, 3, 4, 5, 6});
+  const Image wide = view(memory, 3, 2), tall = view(memory, 2, 3), askew = {&memory[1], 12, 3, 1, 12};
+  for (const Options &options : {left_right(), top_bottom(), both_ways()}) {
+    CHECK(blend(tall, wide, options).status == Status::unflippable_overlap);
+    CHECK(blend(wide, askew, options).status == Status::unflippable_overlap);
+  }
+  CHECK(memory == grays({1, 2, 3, 4, 5, 6}));
+
+  // The pixels that this reads are clear of those that it blends.
+  Options options = left_right();
+  options.area = Rect{0, 2, 2, 1};
+  CHECK(blend(wide, tall, options) && memory == grays({6, 5, 3, 4, 5, 6}));
+}
+
 // These are ways to call the library that a second `blend`, or a new field or status in the wrong
 // place, would break.
 void older_callers_still_compile() {
-  static_assert(int(Status::bad_argument) == 6);
+  static_assert(int(Status::bad_argument) == 6 && int(Status::no_alpha_to_erase) == 7);
   Bytes canvas(4, 0), layer(4, 255);
   const auto function = &blend;
   CHECK(blend(row(canvas), {}) && blend(row(canvas), {0, 0, 0, 0}));
@@ -395,6 +500,12 @@ Options any_options(const Image &to, const std::uint8_t *levels) {
   return options;
 }
 
+void add_any_flip(Options &options) {
+  const int ways = 1 + below(3);
+  options.flip_left_right = ways & 1;
+  options.flip_top_bottom = ways & 2;
+}
+
 // This is enough bytes for any of these pictures or masks, and for where it's put.
 constexpr std::size_t room = 6000;
 
@@ -425,6 +536,26 @@ bool holds(const Rect &rect, Wide x, Wide y) {
   return rect.x <= x && x - rect.x < rect.width && rect.y <= y && y - rect.y < rect.height;
 }
 
+// Returns which of the source's pixels is blended onto the destination's pixel (x, y), if any is. A
+// color's pixels are all (0, 0).
+std::optional<Point> source_of(const Paste &paste, std::int64_t x, std::int64_t y) {
+  const Options &options = paste.options;
+  const auto &mask = options.mask;
+  if (options.clip && !holds(*options.clip, x, y)) return {};
+  if (mask && !holds({mask->at.x, mask->at.y, mask->width, mask->height}, x, y)) return {};
+  if (paste.color && !options.area) return Point{};
+
+  const Rect all = {0, 0, paste.from.width, paste.from.height}, area = options.area.value_or(all);
+  if (!holds({options.to.x, options.to.y, area.width, area.height}, x, y)) return {};
+  if (paste.color) return Point{};
+
+  const Wide across = Wide(x) - options.to.x, down = Wide(y) - options.to.y;
+  const Wide source_x = area.x + (options.flip_left_right ? area.width - 1 - across : across);
+  const Wide source_y = area.y + (options.flip_top_bottom ? area.height - 1 - down : down);
+  if (!holds(all, source_x, source_y)) return {};
+  return Point{std::int64_t(source_x), std::int64_t(source_y)};
+}
+
 // Makes a valid paste whose buffers are all in `memory`, and checks every byte of that and the
 // rectangle. It goes by the header's comments, a pixel at a time, and calls nothing else of the
 // library's. Returns whether anything changed.
@@ -437,19 +568,12 @@ bool check_paste(Bytes &memory, const Paste &paste) {
 
   Bytes expected = before;
   std::int64_t left = most, top = most, right = 0, bottom = 0;
-  const Rect all = {0, 0, from.width, from.height}, area = options.area.value_or(all);
   for (std::int64_t y = 0; to.width > 0 && y < to.height; y++) {
     for (std::int64_t x = 0; x < to.width; x++) {
-      const Wide source_x = Wide(x) - options.to.x + area.x, source_y = Wide(y) - options.to.y + area.y;
-      if (color) {
-        if (options.area && !holds({options.to.x, options.to.y, area.width, area.height}, x, y)) continue;
-      } else if (!holds(area, source_x, source_y) || !holds(all, source_x, source_y)) {
-        continue;
-      }
-      if (options.clip && !holds(*options.clip, x, y)) continue;
+      const std::optional<Point> source = source_of(paste, x, y);
+      if (!source) continue;
       std::uint8_t level = 255;
       if (const auto &mask = options.mask) {
-        if (!holds({mask->at.x, mask->at.y, mask->width, mask->height}, x, y)) continue;
         level = *was(mask->data + (y - mask->at.y) * mask->stride + (x - mask->at.x));
       }
 
@@ -458,7 +582,7 @@ bool check_paste(Bytes &memory, const Paste &paste) {
         const std::uint8_t rgba[] = {color->red, color->green, color->blue, color->alpha};
         check_pixel(to, Image{}, options, level, rgba, was(pixel), pixel);
       } else {
-        check_pixel(to, from, options, level, was(from.data + source_y * from.stride + 4 * source_x), was(pixel), pixel);
+        check_pixel(to, from, options, level, was(from.data + source->y * from.stride + 4 * source->x), was(pixel), pixel);
       }
       std::copy_n(pixel, 4, &expected[pixel - memory.data()]);
       if (std::equal(pixel, pixel + 4, was(pixel))) continue;
@@ -551,6 +675,32 @@ bool share_a_byte(const A &a, const B &b) {
   return has_bytes(a) && has_bytes(b) && a.data < b.data + b.size && b.data < a.data + a.size;
 }
 
+// Goes by NOTES.md's rule, a pixel at a time, for a paste that's otherwise valid.
+bool is_unflippable(const Paste &paste) {
+  const auto &[to, from, options, color] = paste;
+  if (color || !(options.flip_left_right || options.flip_top_bottom)) return false;
+  std::map<const std::uint8_t *, Point> read, blended;
+  for (std::int64_t y = 0; to.width > 0 && y < to.height; y++) {
+    for (std::int64_t x = 0; x < to.width; x++) {
+      if (const auto source = source_of(paste, x, y)) {
+        read[from.data + source->y * from.stride + 4 * source->x] = *source;
+        blended[to.data + y * to.stride + 4 * x] = {x, y};
+      }
+    }
+  }
+
+  std::set<std::pair<std::int64_t, std::int64_t>> shifts;
+  for (const auto &[at, source] : read) {
+    const auto after = blended.upper_bound(at + 3);
+    if (after == blended.begin()) continue;
+    const auto &[nearest, place] = *std::prev(after);
+    if (nearest + 4 <= at) continue;
+    if (nearest != at) return true;
+    shifts.insert({place.x - source.x, place.y - source.y});
+  }
+  return shifts.size() > 1;
+}
+
 // Returns every reason that the header's comments give for refusing this paste.
 std::set<Status> faults_of(const Paste &paste) {
   const auto &[to, picture, options, color] = paste;
@@ -571,6 +721,7 @@ std::set<Status> faults_of(const Paste &paste) {
   }
   if (options.mode > Mode::subtract || int(options.action) >= action_count) faults.insert(Status::bad_argument);
   if (options.action == BlendAction::erase && to.alpha == Alpha::opaque) faults.insert(Status::no_alpha_to_erase);
+  if (faults.empty() && is_unflippable(paste)) faults.insert(Status::unflippable_overlap);
   return faults;
 }
 
@@ -674,6 +825,46 @@ void an_area_may_reach_the_source_from_far_away() {
   CHECK(drawn > 800);
 }
 
+// Some of these have a bad argument too, or a number with a high bit set.
+void a_flip_goes_with_every_mix_of_options(Source source) {
+  Bytes memory(3 * room);
+  std::map<Status, int> seen;
+  for (int i = 0; i < 10000; i++) {
+    fill_with_noise(memory.data(), memory.size());
+    Paste paste = any_paste_from(memory, source);
+    add_any_flip(paste.options);
+    const std::vector<std::int64_t *> numbers = numbers_in(paste);
+    if (i % 4 == 0) *numbers[below(numbers.size())] ^= std::int64_t(std::uint64_t(1) << (16 + below(48)));
+    if (i % 4 == 1) disturb(paste, memory);
+    seen[check_call(memory, paste)]++;
+  }
+  CHECK(seen[Status::ok] > 3000);
+  CHECK((seen[Status::unflippable_overlap] > 0) == (source == Source::shared));
+}
+
+// Each is the whole picture or a view of a rectangle in it, so none of these may be refused.
+void any_part_of_a_picture_flips_over_any_other() {
+  Bytes memory(4 * room);
+  int drawn = 0;
+  for (int i = 0; i < 20000; i++) {
+    fill_with_noise(memory.data(), memory.size());
+    const std::int64_t width = 1 + below(below(4) ? 30 : 700), height = 1 + below(6);
+    const std::int64_t stride = 4 * width + below(2) * below(40);
+    const auto any_part = [&] {
+      Rect part = {below(2) * below(width), below(2) * below(height)};
+      part.width = width - part.x - below(2) * below(width - part.x);
+      part.height = height - part.y - below(2) * below(height - part.y);
+      const std::size_t size = (part.height - 1) * stride + 4 * part.width;
+      return Image{&memory[part.y * stride + 4 * part.x], size, part.width, part.height, stride, Order(below(4)), Alpha(below(3))};
+    };
+    Paste paste = {any_part(), any_part(), {}};
+    if (i % 2) paste.options = any_options(paste.to, &memory[3 * room]);
+    add_any_flip(paste.options);
+    drawn += check_paste(memory, paste);
+  }
+  CHECK(drawn > 10000);
+}
+
 // Two pictures of any strides, at any bytes of one block, which mostly overlap.
 void overlap_gives_what_a_copy_would() {
   Bytes memory(16000), levels(room);
@@ -768,6 +959,9 @@ void padding_is_neither_read_nor_written() {
         CHECK(blend(to, from, options));
         CHECK(blend(to, to, options));
         CHECK(blend_color(to, any_color(), options));
+        Options flipped = options;
+        add_any_flip(flipped);
+        CHECK(blend(to, from, flipped) && blend(to, to, flipped));
       }
     }
   }
@@ -806,6 +1000,10 @@ void rows_may_be_more_than_4_gigabytes_apart() {
   CHECK(blend(huge, second_row).changed == (Rect{0, 0, 20, 1}));
   CHECK(blend_color(huge, {1, 2, 3}).changed == (Rect{0, 0, 20, 2}));
   CHECK(second_row.data[78] == 3);
+
+  huge.data[0] = 77;
+  CHECK(blend(huge, huge, both_ways()).changed == (Rect{0, 0, 20, 2}));
+  CHECK(huge.data[0] == 1 && second_row.data[76] == 77);
   munmap(memory, size);
 }
 
@@ -879,6 +1077,8 @@ void no_numbers_crash_it() {
     CHECK(result.status != Status::bad_argument);
     drawn += !result.changed.empty();
     CHECK(blend_color(wild_image(0), any_color(), options).status != Status::bad_argument);
+    add_any_flip(options);
+    CHECK(blend(wild_image(0), wild_image(below(2)), options).status != Status::bad_argument);
   }
   CHECK(drawn > 1000);
 }
@@ -915,6 +1115,15 @@ int main(int argc, char **argv) {
   a_color_goes_behind_line_art();
   a_color_has_no_edges();
   a_color_is_opaque_by_default();
+  a_picture_is_flipped_either_way_or_both();
+  an_edge_only_cuts_off_a_flipped_picture();
+  a_gap_in_the_area_is_flipped_too();
+  the_mask_and_the_clip_are_not_flipped();
+  a_flipped_picture_erases();
+  a_flip_moves_whole_pixels();
+  the_largest_area_is_flipped();
+  a_flip_makes_no_difference_to_a_color();
+  a_flip_refuses_pictures_that_do_not_line_up();
   older_callers_still_compile();
   for (int i = 0; i < 18; i++) {
     const Alpha from = Alpha(i % 3), to = Alpha(i / 3 % 3);
@@ -929,6 +1138,8 @@ int main(int argc, char **argv) {
   a_call_is_refused_only_for_a_true_reason();
   every_bit_of_a_number_counts();
   an_area_may_reach_the_source_from_far_away();
+  for (Source source : {Source::apart, Source::shared, Source::color}) a_flip_goes_with_every_mix_of_options(source);
+  any_part_of_a_picture_flips_over_any_other();
   overlap_gives_what_a_copy_would();
   a_color_gives_what_a_picture_of_it_would();
   overlap_is_refused_only_for_a_mask_or_a_bad_picture();
