@@ -47,6 +47,8 @@ grep -q '^eraser  *changed 60 x 60 at (40, 4)$' "$out/demo.txt"
 grep -q '^alpha lock  *changed 60 x 60 at (40, 4)$' "$out/demo.txt"
 grep -q '^behind  *changed 50 x 50 at (54, 0)$' "$out/demo.txt"
 grep -q '^a filled square  *changed 104 x 104 at (598, 398)$' "$out/demo.txt"
+grep -q '^turned around  *changed 96 x 96 at (602, 242)$' "$out/demo.txt"
+grep -q '^its reflection  *changed 104 x 52 at (598, 342)$' "$out/demo.txt"
 
 for job in $narrow $widest $sse; do wait "$job"; done
 run bench

@@ -70,4 +70,14 @@ int main(int argc, char **argv) {
   time("behind, both straight", artwork, layer, behind);
   time_call("an opaque color, onto a window", [&] { return blend_color(window, {10, 20, 30}); });
   time_call("a color through a mask, onto a window", [&] { return blend_color(window, {10, 20, 30}, masked); });
+
+  const Image photo = image(noise, Order::rgba, Alpha::opaque);
+  Options left_right, top_bottom;
+  left_right.flip_left_right = true;
+  top_bottom.flip_top_bottom = true;
+  time("opaque, flipped left to right", window, photo, left_right);
+  time("opaque, flipped top to bottom", window, photo, top_bottom);
+  time("normal, flipped left to right", window, layer, left_right);
+  time("a window flipped left to right in place", window, window, left_right);
+  time("a window flipped top to bottom in place", window, window, top_bottom);
 }

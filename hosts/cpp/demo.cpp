@@ -103,6 +103,21 @@ void show_tools(const Image &window) {
   report("a filled square", blend_color(window, {255, 255, 255, 160}, place));
 }
 
+// Turns the wheel around, and reflects that part of the window below itself, as water would.
+void show_flips(const Image &window, const ConstImage &wheel) {
+  Options turned;
+  turned.to = {598, 238};
+  turned.flip_left_right = true;
+  paste("turned around", window, wheel, turned);
+
+  Options reflection;
+  reflection.area = Rect{598, 238 + side / 2, side, side / 2};
+  reflection.to = {598, 238 + side};
+  reflection.flip_top_bottom = true;
+  reflection.opacity = 110;
+  paste("its reflection", window, window, reflection);
+}
+
 bool save(const char *path, const Bytes &pixels) {
   std::ofstream file(path, std::ios::binary);
   file << "P6\n" << width << ' ' << height << "\n255\n";
@@ -164,6 +179,7 @@ int main(int argc, char **argv) {
   paste("over itself", window, window, echo);
 
   show_tools(window);
+  show_flips(window, wheel);
 
   if (save(argv[1], screen)) return 0;
   std::perror(argv[1]);
