@@ -1,7 +1,7 @@
 // Blends one rectangle of pixels onto another, in place.
 import ./colors { erases_opaque, is_harmless, keeps_format }
 import ./fill { Fill, fill_run, is_filled }
-import ./flip { blend_run_reversed, copy_reversed }
+import ./flip { blend_run_reversed, copy_reversed, from_end, is_blended_reversed }
 import ./geometry { Layout, Point, Rect }
 import ./overlap { blend_run_within }
 import ./pairing { Axis, shift_of }

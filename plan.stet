@@ -1,12 +1,13 @@
 // Checks a caller's request and clips it, before any pixel is touched.
 import ./geometry { Flip, Layout, Point, Rect }
 import ./pixel { Recipe }
-import ./rules { address, is_sound, is_true_reason, is_valid, reaches, row_start }
+import ./rules {
+  address, column_for, is_sound, is_true_reason, is_valid, reaches, row_for, row_start,
+}
 
 // Asks for the source's pixels in `area` to be blended onto the destination, with the top left
 // corner of `area` at `to`. Any part of it may be off either picture. If there's a `clip`, only the
-// destination's pixels inside that are blended. `flip` mirrors the area before any of it is cut
-// off.
+// destination's pixels inside that are blended. `flip` mirrors the area before any clipping.
 pub data Request {
   source: Layout,
   destination: Layout,
@@ -94,7 +95,9 @@ pub spec fn Plan.is_for(
   destination_size: Int,
   source_size: Int,
 ) -> Bool {
-  Request { destination, source, area, to, .. } = request
+  Request { destination, source, flip, .. } = request
+  from_x = column_for(request, if flip.left_right { @x + @width - 1 } else { @x })
+  from_y = row_for(request, if flip.top_bottom { @y + @height - 1 } else { @y })
   if mask is some(m)
       and not @mask.lie_at(m.layout, 1, @x - m.at.x, @y - m.at.y, @width, @height, m.bytes.size) {
     return false
@@ -105,15 +108,8 @@ pub spec fn Plan.is_for(
     and @x + @width <= destination.width <= 1 << 56
     and @y + @height <= destination.height <= 1 << 56
     and @destination.lie_at(destination, 4, @x, @y, @width, @height, destination_size)
-    and @source.lie_at(
-      source,
-      4,
-      @x - to.x + area.x,
-      @y - to.y + area.y,
-      @width,
-      @height,
-      source_size,
-    )
+    and @source.lie_at(source, 4, from_x, from_y, @width, @height, source_size)
+    and @flip == flip
     and every y in 0..destination.height {
       every x in 0..destination.width {
         reaches(request, mask, x, y) == (@x <= x < @x + @width and @y <= y < @y + @height)

@@ -5,14 +5,16 @@ import ./geometry { Rect }
 import ./layer_blend { blend, blend_color }
 import ./pixel { coverage_of, order_makes_no_difference, same_channels }
 import ./plan { Mask, Request }
-import ./rules { Paste, address, has_pixel, holds, is_sound, is_valid, reaches, row_start }
+import ./rules {
+  Paste, address, column_for, has_pixel, holds, is_sound, is_valid, reaches, row_for, row_start,
+}
 import ./run { pixel_at }
 
 // `picture` is a paste with the options of `fill`, whose source is straight, in any order, and has
 // only the fill's color. It's large enough to land on all of the destination that's in the fill's
 // area, and it lands on no more.
 spec fn is_picture_of(picture: Paste, fill: Fill) -> Bool {
-  Request { source, destination, area, to, clip, recipe, opacity, .. } = picture.request
+  Request { source, destination, area, clip, recipe, opacity, .. } = picture.request
   color = Channels {
     red: fill.color.red,
     green: fill.color.green,
@@ -36,8 +38,8 @@ spec fn is_picture_of(picture: Paste, fill: Fill) -> Bool {
     })
     and every y in 0..destination.height {
       every x in 0..destination.width {
-        (has_pixel(source, x - to.x + area.x, y - to.y + area.y)
-            and holds(area, x - to.x + area.x, y - to.y + area.y))
+        (has_pixel(source, column_for(picture.request, x), row_for(picture.request, y))
+            and holds(area, column_for(picture.request, x), row_for(picture.request, y)))
           == (if fill.area is some(rect) { holds(rect, x, y) } else { true })
       }
     }

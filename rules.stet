@@ -68,10 +68,22 @@ pub spec fn is_true_reason(
 
 spec fn is_backward(rect: Rect) -> Bool { rect.width < 0 or rect.height < 0 }
 
+// The source's column that lands on the destination's column `x`, whether or not either exists.
+pub spec fn column_for(request: Request, x: Int) -> Int {
+  across = x - request.to.x
+  request.area.x + if request.flip.left_right { request.area.width - 1 - across } else { across }
+}
+
+// The same, for the row `y`.
+pub spec fn row_for(request: Request, y: Int) -> Int {
+  down = y - request.to.y
+  request.area.y + if request.flip.top_bottom { request.area.height - 1 - down } else { down }
+}
+
 // The request blends a source pixel onto the destination's pixel (x, y).
 pub spec fn reaches(request: Request, mask: Mask?, x: Int, y: Int) -> Bool {
   opaque
-  (source_x, source_y) = (x - request.to.x + request.area.x, y - request.to.y + request.area.y)
+  (source_x, source_y) = (column_for(request, x), row_for(request, y))
   if request.clip is some(clip) and not holds(clip, x, y) { return false }
   if mask is some(m) and not has_pixel(m.layout, x - m.at.x, y - m.at.y) { return false }
   has_pixel(request.destination, x, y)
@@ -109,8 +121,7 @@ pub spec fn Paste.pixel(self, bytes: [u8], x: Int, y: Int) -> u32 {
 // The source pixel that lands on (x, y).
 pub spec fn Paste.top(self, x: Int, y: Int) -> u32 {
   if @color is some(color) { return color }
-  Request { area, to, .. } = @request
-  pixel_at(@source, address(@request.source, 4, x - to.x + area.x, y - to.y + area.y))
+  pixel_at(@source, address(@request.source, 4, column_for(@request, x), row_for(@request, y)))
 }
 
 // The mask's level over (x, y).

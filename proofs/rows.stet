@@ -124,7 +124,7 @@ proof fn advances(
   rect: Rect,
 ) {
   spec to = plan.destination.position(row)
-  spec from = plan.source.position(row)
+  spec from = plan.source.position(if plan.flip.top_bottom { plan.height - 1 - row } else { row })
   spec size = 4 * plan.width
   spec y = plan.y + row
 
@@ -139,6 +139,15 @@ proof fn advances(
       now[to..to + size],
       was[to..to + size],
       color,
+      levels,
+      paste.request.recipe,
+      paste.request.opacity,
+    )
+  } else if plan.flip.left_right {
+    is_blended_reversed(
+      now[to..to + size],
+      was[to..to + size],
+      paste.source[from..from + size],
       levels,
       paste.request.recipe,
       paste.request.opacity,
@@ -163,8 +172,17 @@ proof fn advances(
   prove every x in plan.x..plan.x + plan.width {
     pixel_at(was[to..to + size], 4 * (x - plan.x)) == paste.pixel(paste.before, x, y)
       and pixel_at(now[to..to + size], 4 * (x - plan.x)) == paste.pixel(now, x, y)
-      and (paste.color else pixel_at(paste.source[from..from + size], 4 * (x - plan.x)))
-        == paste.top(x, y)
+  }
+
+  spec run = paste.source[from..from + size]
+  prove every x in plan.x..plan.x + plan.width {
+    paste.top(x, y)
+      == (paste.color
+        else if plan.flip.left_right {
+          from_end(run, x - plan.x)
+        } else {
+          pixel_at(run, 4 * (x - plan.x))
+        })
   }
 
   prove is_row_done(paste, plan, row, now, larger)
