@@ -6,16 +6,29 @@ data Piece { x: Size, row: Size, width: Size }
 
 // Returns the smallest rectangle that holds every pixel that it changed.
 fn flip_within(edit memory: [u8], plan: Plan, shift: Point, request: Request, mask: Mask?) -> Rect {
+  spec paste = Paste { before: old memory, source: old memory, request, mask }
+  proved require is_planned(paste, plan), rows_line_up(plan, shift.x, shift.y)
+  proved require -plan.width < shift.x < plan.width, -plan.height < shift.y < plan.height
+  claim is_finished(paste, memory, result)
+
   columns = Axis { size: plan.width, shift: shift.x, is_flipped: plan.flip.left_right }
   rows = Axis { size: plan.height, shift: shift.y, is_flipped: plan.flip.top_bottom }
   var top = [u8(0); 4 * piece_width], mate_top = [u8(0); 4 * piece_width], changed = nothing
+  spec var progress = Progress { paste, pieces: [] }
   for turn in 0..plan.height {
+    // The pixels that are blended are those that have had their turn, and their mates.
+    invariant identical(progress.paste, paste) and progress.shows(plan, memory, changed)
+    invariant progress.is_at(columns, rows, turn, 0)
+
     row = rows.next(turn, 1)
     mate_row = rows.mate(row, 1)
     if mate_row < row { continue }  // It was blended with its mate.
 
     var done: Size = 0
     while done < plan.width {
+      invariant identical(progress.paste, paste) and progress.shows(plan, memory, changed)
+      invariant done <= plan.width and progress.is_at(columns, rows, turn, done)
+
       width = columns.count(done, mate_row == row)
       piece = Piece { x: columns.next(done, width), row, width }
       mate = Piece { x: columns.mate(piece.x, width), row: mate_row, width }
@@ -23,20 +36,54 @@ fn flip_within(edit memory: [u8], plan: Plan, shift: Point, request: Request, ma
       if mate_row == row and mate.x < piece.x { continue }  // So was this.
 
       size = 4 * width
+      prove progress.lacks(plan, piece) and progress.lacks(plan, mate)
+      prove progress.spares(plan, shift, piece) and progress.spares(plan, shift, mate)
       copy_source(edit top[..size], memory, plan, piece)
       copy_source(edit mate_top[..size], memory, plan, mate)
-      changed = blend_piece(edit memory, top[..size], plan, piece, request, mask, changed)
+      proof piece_is_intact(progress, plan, shift, piece, memory, changed, top[..size])
+      proof piece_is_intact(progress, plan, shift, mate, memory, changed, mate_top[..size])
+
+      changed = blend_piece(
+        edit memory,
+        top[..size],
+        plan,
+        piece,
+        request,
+        mask,
+        changed,
+        proof_only(progress),
+      )
+      spec progress = progress.plus(piece)
       if mate != piece {
-        changed = blend_piece(edit memory, mate_top[..size], plan, mate, request, mask, changed)
+        changed = blend_piece(
+          edit memory,
+          mate_top[..size],
+          plan,
+          mate,
+          request,
+          mask,
+          changed,
+          proof_only(progress),
+        )
+        spec progress = progress.plus(mate)
       }
     }
   }
 
+  proof pieces_finish(progress, plan, memory, changed)
   changed
 }
 
 // Copies the source pixels that land on a piece, in the order in which they land.
 fn copy_source(edit top: [u8], memory: [u8], plan: Plan, piece: Piece) {
+  proved require piece.row < plan.height,
+    piece.x + piece.width <= plan.width,
+    top.size == 4 * piece.width
+  proved require 0
+    <= plan.source.position(plan.source_row(piece.row))
+    <= memory.size - 4 * plan.width
+  claim is_copied(top, memory, plan, piece)
+
   x = if plan.flip.left_right { plan.width - piece.x - piece.width } else { piece.x }
   from = plan.source.at(plan.source_row(piece.row)) + 4 * x
   source = memory[from..from + top.size]
@@ -52,10 +99,19 @@ fn blend_piece(
   request: Request,
   mask: Mask?,
   changed: Rect,
+  progress: ProofOnly<Progress>,
 ) -> Rect {
+  proved require progress.paste.request == request, identical(progress.paste.mask, mask)
+  proved require progress.shows(plan, memory, changed), progress.lacks(plan, piece)
+  proved require is_source_of(top, progress.paste, plan, piece)
+  claim progress.plus(piece).shows(plan, memory, result)
+
+  prove is_planned(progress.paste, plan) and memory.size == progress.paste.before.size
+  prove top.size == 4 * piece.width and (changed == nothing or is_within(changed, plan))
   Piece { x, row, width } = piece
   to = plan.destination.at(row) + 4 * x
   levels: [u8]? = if plan.levels(mask, row) is some(all) { all[x..x + width] } else { none }
   span = blend_run(edit memory[to..to + top.size], top, levels, request.recipe, request.opacity)
+  proof piece_advances(progress, plan, piece, old memory, memory, top, levels, span, changed)
   grown(changed, span, plan.x + x, plan.y + row)
 }

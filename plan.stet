@@ -80,6 +80,10 @@ pub data Plan {
   flip: Flip,
 }
 
+pub spec fn mirrored(at: Int, size: Int, is_flipped: Bool) -> Int {
+  if is_flipped { size - 1 - at } else { at }
+}
+
 // Returns which of the source's rows lands on `row`.
 pub inline fn Plan.source_row(self, row: Size) -> Size {
   proved require row < @height

@@ -91,6 +91,8 @@ pub spec fn reaches(request: Request, mask: Mask?, x: Int, y: Int) -> Bool {
     and holds(request.area, source_x, source_y)
 }
 
+pub spec data Offset { x: Int, y: Int }
+
 // The same as `is_true_reason`, for a color.
 pub spec fn is_fault_of(reason: Refusal, fill: Fill, mask: Mask?, size: Int) -> Bool {
   match reason {

@@ -124,7 +124,7 @@ proof fn advances(
   rect: Rect,
 ) {
   spec to = plan.destination.position(row)
-  spec from = plan.source.position(if plan.flip.top_bottom { plan.height - 1 - row } else { row })
+  spec from = plan.source.position(mirrored(row, plan.height, plan.flip.top_bottom))
   spec size = 4 * plan.width
   spec y = plan.y + row
 
