@@ -4,16 +4,16 @@ import ./fill { Fill, fill_run, is_filled }
 import ./flip { blend_run_reversed, copy_reversed, from_end, is_blended_reversed }
 import ./geometry { Layout, Point, Rect }
 import ./overlap { blend_run_within }
-import ./pairing { Axis, is_past, rows_line_up, shift_of }
+import ./pairing { Axis, is_past, pair_lines_up, rows_line_up, rows_overlap, shift_of }
 import ./pixel { blend_follows_formula, blend_is_harmless, blend_keeps_format, coverage_of }
 import ./plan { Mask, Plan, Refusal, Request, mirrored }
 import ./rules {
-  Paste, address, has_pixel, holds, is_fault_of, is_sound, is_transparent, is_true_reason, is_valid,
-  reaches, row_start,
+  Offset, Paste, address, agree, column_for, has_pixel, holds, is_fault_of, is_sound,
+  is_transparent, is_true_reason, is_unflippable, is_valid, lines_up, reaches, row_for, row_start,
 }
 import ./run { Span, blend_run, blended, is_blended, is_change, level_of, piece_width, pixel_at }
 
-part flip_within, proofs/pieces, proofs/rows
+part flip_within, proofs/lining_up, proofs/pieces, proofs/rows
 
 must not panic
 
@@ -108,11 +108,13 @@ export fn blend_within(
   claim succeeds
     == (0 <= destination_end <= memory.size
       and 0 <= source_end <= memory.size
-      and is_valid(request, mask, destination_end, source_end))
+      and is_valid(request, mask, destination_end, source_end)
+      and not is_unflippable(request, mask))
   claim if fails reason {
     is_true_reason(reason, request, mask, destination_end, source_end)
       or (reason is :bad_destination and not 0 <= destination_end <= memory.size)
       or (reason is :bad_source and not 0 <= source_end <= memory.size)
+      or (reason is :unflippable_overlap and is_unflippable(request, mask))
   }
 
   claim if fails { memory == old memory }
@@ -128,7 +130,7 @@ export fn blend_within(
   if not 0 <= source_end <= memory.size { fail :bad_source }
   plan = request.plan(destination_end, source_end, mask) else return nothing
   if plan.flip.is_any() {
-    prove is_planned(paste, plan)
+    proof rows_decide(paste, plan)
     shift = shift_of(plan) else fail :unflippable_overlap
     return flip_within(edit memory, plan, shift, request, mask)
   }

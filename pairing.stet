@@ -9,14 +9,14 @@ import ./rules { Offset }
 import ./run { piece_width }
 
 // The source's row `from` shares a byte with the destination's row `to`.
-pub spec fn overlap(plan: Plan, from: Int, to: Int) -> Bool {
+pub spec fn rows_overlap(plan: Plan, from: Int, to: Int) -> Bool {
   -4 * plan.width < plan.source.position(from) - plan.destination.position(to) < 4 * plan.width
 }
 
 // If those rows overlap, it's by the shift (x, y).
 pub spec fn pair_lines_up(plan: Plan, from: Int, to: Int, x: Int, y: Int) -> Bool {
   gap = plan.source.position(from) - plan.destination.position(to)
-  not overlap(plan, from, to) or (gap == 4 * x and to - from == y)
+  not rows_overlap(plan, from, to) or (gap == 4 * x and to - from == y)
 }
 
 pub spec fn rows_line_up(plan: Plan, x: Int, y: Int) -> Bool {
@@ -61,7 +61,7 @@ pub fn shift_of(plan: Plan) -> Point? {
           if found is some(known) {
             pair_lines_up(plan, a, b, known.x, known.y)
           } else {
-            not overlap(plan, a, b)
+            not rows_overlap(plan, a, b)
           }
         }
       }

@@ -2,7 +2,7 @@
 // are only for the claims in layer_blend.stet.
 import ./colors { Layers, coverage_for, erases_opaque, is_harmless, keeps_format }
 import ./fill { Fill }
-import ./geometry { Layout, Rect }
+import ./geometry { Layout, Point, Rect }
 import ./pixel { Format }
 import ./plan { Mask, Refusal, Request }
 import ./run { blended, pixel_at }
@@ -91,7 +91,38 @@ pub spec fn reaches(request: Request, mask: Mask?, x: Int, y: Int) -> Bool {
     and holds(request.area, source_x, source_y)
 }
 
+// How far one pixel is from another. Unlike a Point's, its numbers have no limit.
 pub spec data Offset { x: Int, y: Int }
+
+// If the source pixel that's blended onto `reader` shares a byte with `other`, which is blended
+// too, then it shares all four, and `other` has its coordinates plus `offset`.
+pub spec fn agree(
+  request: Request,
+  mask: Mask?,
+  offset: Offset,
+  reader: Point,
+  other: Point,
+) -> Bool {
+  (x, y) = (column_for(request, reader.x), row_for(request, reader.y))
+  gap = address(request.source, 4, x, y) - address(request.destination, 4, other.x, other.y)
+  are_blended =
+    reaches(request, mask, reader.x, reader.y) and reaches(request, mask, other.x, other.y)
+  if not (are_blended and -4 < gap < 4) { return true }
+  gap == 0 and other.x == x + offset.x and other.y == y + offset.y
+}
+
+pub spec fn lines_up(request: Request, mask: Mask?, offset: Offset) -> Bool {
+  opaque
+  every reader: Point {
+    every other: Point { agree(request, mask, offset, reader, other) }
+  }
+}
+
+// The request flips, and its pictures, which are in one buffer, overlap and don't line up.
+pub spec fn is_unflippable(request: Request, mask: Mask?) -> Bool {
+  (request.flip.left_right or request.flip.top_bottom)
+    and every offset: Offset { not lines_up(request, mask, offset) }
+}
 
 // The same as `is_true_reason`, for a color.
 pub spec fn is_fault_of(reason: Refusal, fill: Fill, mask: Mask?, size: Int) -> Bool {
