@@ -26,11 +26,7 @@ pub simd fn copy_reversed(edit to: [u8], from: [u8]) {
   claim every x in 0..to.size / 4 { pixel_at(to, 4 * x) == from_end(from, x) }
 
   width = to.size / 4
-  for x in 0..width {
-    invariant every i in 0..x { pixel_at(to, 4 * i) == from_end(from, i) }
-
-    to.store_le32(4 * x, from.load_le32(4 * (width - 1 - x)))
-  }
+  for x in 0..width { to.store_le32(4 * x, from.load_le32(4 * (width - 1 - x))) }
 }
 
 // Does what `blend_run` would with the source's pixels in the opposite order. It turns them around
@@ -50,7 +46,7 @@ pub fn blend_run_reversed(
   width = destination.size / 4
   var piece = [u8(0); 4 * piece_width], x: Size = 0, changed: Span? = none
   while x < width {
-    // The pixels before `x` are blended, and the span fits them.
+    // The pixels before `x` are blended.
     invariant every i in 0..x {
       pixel_at(destination, 4 * i) == blended(
         recipe,
@@ -61,6 +57,7 @@ pub fn blend_run_reversed(
       )
     }
 
+    // The span fits them.
     invariant is_change(changed, destination, old destination, x)
 
     // The rest are untouched.

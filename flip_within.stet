@@ -16,8 +16,9 @@ fn flip_within(edit memory: [u8], plan: Plan, shift: Point, request: Request, ma
   var top = [u8(0); 4 * piece_width], mate_top = [u8(0); 4 * piece_width], changed = nothing
   spec var progress = Progress { paste, pieces: [] }
   for turn in 0..plan.height {
-    // The pixels that are blended are those that have had their turn, and their mates.
     invariant identical(progress.paste, paste) and progress.shows(plan, memory, changed)
+
+    // The pixels that are blended are those that have had their turn, and their mates.
     invariant progress.is_at(columns, rows, turn, 0)
 
     row = rows.next(turn, 1)
@@ -35,9 +36,11 @@ fn flip_within(edit memory: [u8], plan: Plan, shift: Point, request: Request, ma
       done += width
       if mate_row == row and mate.x < piece.x { continue }  // So was this.
 
-      size = 4 * width
+      // Neither piece has been blended, and nothing has landed on either's source.
       prove progress.lacks(plan, piece) and progress.lacks(plan, mate)
       prove progress.spares(plan, shift, piece) and progress.spares(plan, shift, mate)
+
+      size = 4 * width
       copy_source(edit top[..size], memory, plan, piece)
       copy_source(edit mate_top[..size], memory, plan, mate)
       proof piece_is_intact(progress, plan, shift, piece, memory, changed, top[..size])
@@ -106,8 +109,6 @@ fn blend_piece(
   proved require is_source_of(top, progress.paste, plan, piece)
   claim progress.plus(piece).shows(plan, memory, result)
 
-  prove is_planned(progress.paste, plan) and memory.size == progress.paste.before.size
-  prove top.size == 4 * piece.width and (changed == nothing or is_within(changed, plan))
   Piece { x, row, width } = piece
   to = plan.destination.at(row) + 4 * x
   levels: [u8]? = if plan.levels(mask, row) is some(all) { all[x..x + width] } else { none }

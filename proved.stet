@@ -194,9 +194,6 @@ proof fn mirror_wants_the_same(plain: Paste, flipped: Paste) {
 
   claim every y in 0..layout.height {
     every x in 0..layout.width { flipped.wanted(x, y) == plain.wanted(x, y) }
-  } by {
-    prove reaches(flipped.request, flipped.mask, x, y) == reaches(plain.request, plain.mask, x, y)
-    prove if reaches(plain.request, plain.mask, x, y) { flipped.top(x, y) == plain.top(x, y) }
   }
 }
 
@@ -238,8 +235,6 @@ pub proof fn parts_line_up(request: Request, mask: Mask?, picture: Layout, from:
     spec y = row_for(request, reader.y)
     rows_of_parts(request.source, request.destination, picture, from, to, y, other.y)
   }
-
-  prove lines_up(request, mask, offset)
 }
 
 // Row `i` of one part and row `j` of another are in the same row of the picture, or a stride apart.

@@ -38,16 +38,6 @@ proof fn pixels_follow(paste: Paste, plan: Plan, offset: Offset) {
   require is_planned(paste, plan), rows_line_up(plan, offset.x - apart.x, offset.y - apart.y)
 
   claim lines_up(paste.request, paste.mask, offset)
-
-  prove every reader: Point {
-    every other: Point { agree(paste.request, paste.mask, offset, reader, other) }
-  } by {
-    if reaches(paste.request, paste.mask, reader.x, reader.y)
-        and reaches(paste.request, paste.mask, other.x, other.y) {
-      spec from = mirrored(reader.y - plan.y, plan.height, plan.flip.top_bottom)
-      prove pair_lines_up(plan, from, other.y - plan.y, offset.x - apart.x, offset.y - apart.y)
-    }
-  }
 }
 
 proof fn rows_follow(paste: Paste, plan: Plan, offset: Offset) {
@@ -73,7 +63,6 @@ proof fn rows_follow(paste: Paste, plan: Plan, offset: Offset) {
       spec other = Point { x: plan.x + max(gap, 0) / 4, y: plan.y + to }
       prove reaches(paste.request, paste.mask, reader.x, reader.y)
         and reaches(paste.request, paste.mask, other.x, other.y)
-      prove agree(paste.request, paste.mask, offset, reader, other)
     }
   }
 }

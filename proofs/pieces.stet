@@ -35,8 +35,7 @@ spec fn Progress.lacks(self, plan: Plan, piece: Piece) -> Bool {
     and every x in piece.x..piece.x + piece.width { not @has(x, piece.row) }
 }
 
-// The pixel is new if it has been blended, and `rect` holds it if it changed. Otherwise it's as it
-// was.
+// A pixel that has been blended is new, and `rect` holds it if it changed. Any other is as it was.
 spec fn Progress.shows_at(self, plan: Plan, now: [u8], rect: Rect, x: Int, row: Int) -> Bool {
   (column, y) = (plan.x + x, plan.y + row)
   if not @has(x, row) {
@@ -119,9 +118,6 @@ proof fn pixel_is_intact(
         .find_where(row => -4 < at - plan.destination.position(row) < 4 * plan.width)
       is some(row) {
     prove row == from + shift.y and at == plan.destination.position(row) + 4 * (x + shift.x)
-    prove progress.shows_at(plan, now, rect, x + shift.x, row)
-  } else {
-    prove every i in at..at + 4 { now[i] == progress.paste.before[i] }
   }
 }
 
@@ -203,18 +199,10 @@ proof fn piece_advances(
     prove progress.shows_at(plan, was, rect, x, row)
     if piece.has(x, row) {
       prove paste.pixel(now, plan.x + x, y) == paste.wanted(plan.x + x, y)
-      prove holds(larger, plan.x + x, y) or not will_change(paste, plan.x + x, y)
     } else {
       prove paste.pixel(now, plan.x + x, plan.y + row) == paste.pixel(was, plan.x + x, plan.y + row)
     }
   }
-
-  prove keeps_rest(paste, plan, all_rows(plan), now)
-  prove if span is some(part) {
-    will_change(paste, left + part.start, y) and will_change(paste, left + part.end - 1, y)
-  }
-
-  prove is_tight(paste, plan, larger)
 }
 
 proof fn pieces_finish(progress: Progress, plan: Plan, now: [u8], rect: Rect) {
@@ -224,12 +212,6 @@ proof fn pieces_finish(progress: Progress, plan: Plan, now: [u8], rect: Rect) {
   }
 
   claim is_finished(progress.paste, now, rect)
-
-  prove every row in 0..plan.height { is_row_done(progress.paste, plan, row, now, rect) } by {
-    prove every x in plan.x..plan.x + plan.width {
-      progress.shows_at(plan, now, rect, x - plan.x, row)
-    }
-  }
 
   finishes(progress.paste, plan, all_rows(plan), now, rect)
 }
