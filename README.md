@@ -3,8 +3,8 @@
 Blends one rectangle of pixels onto another, in place, for a program in C++17. You keep your own
 buffers. It clips the rectangle, converts between channel orders and alpha conventions, applies a
 mask, an opacity and a blend mode in integer arithmetic, and returns the smallest rectangle that
-holds every changed pixel. It can also paint with a color, erase, lock the alpha and paint behind. It
-has no state and uses no heap.
+holds every changed pixel. It can also flip the picture, paint with a color, erase, lock the alpha and
+paint behind. It has no state and uses no heap.
 
 ```cpp
 #include <cstdio>
@@ -42,8 +42,34 @@ c++ example.cpp $link -o out/example && out/example
 c++ hosts/cpp/demo.cpp $link -o out/demo && out/demo out/demo.ppm
 ```
 
-The demo draws every mode, a mask, a paste off the canvas, a window over itself and each painting
-tool.
+The demo draws every mode, a mask, a paste off the canvas, a window over itself, each painting
+tool, a flipped picture and its reflection.
+
+## Flipping
+`flip_left_right` and `flip_top_bottom` mirror the `area`, or the whole source if there's none, inside
+its own rectangle, whose top left corner still goes to `to`. That comes before any clipping. The mask,
+the `clip` and the returned rectangle aren't flipped, and a flip makes no difference to a color.
+
+```cpp
+// Turn the sticker around.
+Options turned;
+turned.to = {200, 100};
+turned.flip_left_right = true;
+Result pasted = blend(window, layer, turned);
+
+// Reflect that part of the window below itself.
+Options reflection;
+reflection.area = Rect{200, 100, 100, 100};
+reflection.to = {200, 200};
+reflection.flip_top_bottom = true;
+reflection.opacity = 100;
+Result reflected = blend(window, window, reflection);
+```
+
+Any part of a picture can be flipped over any other part, or in place, and gives what a separate copy
+would. A flip is refused, with `unflippable_overlap`, only if it would read and blend the same bytes
+through two pictures that don't line up, as with different strides or a start in the middle of a
+pixel. Copy the source first in that case. NOTES.md has the exact rule.
 
 ## Painting tools
 `blend_color` takes a color in place of the source picture, with the same options. A color has no
@@ -90,12 +116,13 @@ alpha byte is erased down to 0 becomes four zero bytes, so that nothing lingers 
 | Actions | `over`, `erase`, `alpha_lock`, `behind` |
 | Position | `area` of the source goes to `to`, inside an optional `clip`. Any 64-bit coordinates will do. |
 | Mask | One byte for each pixel, placed in the destination's coordinates. Nothing outside it is blended. |
-| Overlap | The source and the destination may overlap in any way, even with different strides. |
+| Overlap | The source and the destination may overlap in any way, even with different strides. For a flip they have to line up, as above. |
 
 A call is refused, with nothing changed, if a picture or the mask doesn't fit its buffer or has a
 stride shorter than its rows, if a width, a height or a stride is negative, if an enum has no such
-value (even a mode that the action doesn't use), if it would erase an opaque destination, or if the
-mask's buffer overlaps the destination's (or that of a source that overlaps the destination).
+value (even a mode that the action doesn't use), if it would erase an opaque destination, if it would
+flip between overlapping pictures that don't line up, or if the mask's buffer overlaps the
+destination's (or that of a source that overlaps the destination).
 
 **Each `size` has to be true,** since nothing can check it. Threads may call at the same time, as long
 as none of them changes a buffer that another is using.
@@ -110,11 +137,12 @@ These hold for every input to the three functions in layer_blend.stet, which the
 rules.stet, colors.stet and proved.stet have their exact terms.
 
 - A call always ends, never panics and never allocates.
-- It's refused exactly when a layout is unsound, a size is negative or it would erase an opaque
-  destination, and then nothing changes. The reason that it gives is a true one. If there are
-  several, it may be any of them.
-- Each pixel that the request reaches is blended once, from the right source pixel and mask level.
-  Every other byte keeps its value, including padding.
+- It's refused exactly when a layout is unsound, a size is negative, it would erase an opaque
+  destination or it would flip between overlapping pictures that don't line up, and then nothing
+  changes. The reason that it gives is a true one. If there are several, it may be any of them.
+- Two parts of one picture, with its stride, always line up.
+- Each pixel that the request reaches is blended once, from the right source pixel and mask level,
+  flipped or not. Every other byte keeps its value, including padding.
 - Each color is within 0.51 of a level of what the action's formula gives in exact fractions, and
   each new alpha is the nearest level. That's for every action, mode, channel order and alpha
   convention. The formula includes the cases that NOTES.md decides: the mask's level times the
@@ -127,6 +155,10 @@ rules.stet, colors.stet and proved.stet have their exact terms.
 - A color gives exactly the bytes and the rectangle that a large enough straight picture of that
   color would, in any channel order. Placing a color's area at `to` is done by the header, and is
   only tested.
+- Dragging a picture, flipped or not, moves each of its pixels by the same amount, whatever the
+  canvas's edges cut off.
+- A flip gives exactly the bytes and the rectangle that pasting a mirrored copy would. That a color
+  ignores a flip is up to the header, and is only tested.
 - A fully transparent source pixel changes nothing.
 - An opaque picture's fourth byte keeps its value, and a premultiplied pixel that changes has no
   color above its alpha.
@@ -180,3 +212,5 @@ With only AVX2 they're about half as long again.
 | Erase, with both layers translucent and straight | 21 |
 | Alpha lock, with the same layers | 25 |
 | Behind, with the same layers | 28 |
+
+A flip from top to bottom adds about 1 ms, and one from left to right about 4.
