@@ -213,4 +213,4 @@ With only AVX2 they're about half as long again.
 | Alpha lock, with the same layers | 25 |
 | Behind, with the same layers | 28 |
 
-A flip from top to bottom adds about 1 ms, and one from left to right about 4.
+A flip from top to bottom adds 1 to 2 ms, and one from left to right 4 to 7.
