@@ -111,7 +111,7 @@ alpha byte is erased down to 0 becomes four zero bytes, so that nothing lingers 
 | | |
 |-|-|
 | Pixels | Four bytes, in the order `rgba`, `bgra`, `argb` or `abgr`, at any alignment and with any padding |
-| Alpha | `straight`, `premultiplied`, or `opaque`, whose fourth byte is ignored and keeps its value |
+| Alpha | `straight`, `premultiplied`, or `opaque`, whose alpha byte is ignored and keeps its value |
 | Modes | `normal`, `multiply`, `screen`, `overlay`, `hard_light`, `darken`, `lighten`, `difference`, `exclusion`, `add`, `subtract` |
 | Actions | `over`, `erase`, `alpha_lock`, `behind` |
 | Position | `area` of the source goes to `to`, inside an optional `clip`. Any 64-bit coordinates will do. |
@@ -133,45 +133,51 @@ through the same mapping, or the result may not be what a copy would have given.
 Xlib defines `Status` as a macro, so write `#undef Status` between its headers and this one.
 
 ## What's proved
-These hold for every input to the three functions in layer_blend.stet, which the C++ header calls.
-rules.stet, colors.stet and proved.stet have their exact terms.
+These hold for every input to the three functions in layer_blend.stet: `blend` for separate buffers,
+`blend_within` for buffers that overlap, and `blend_color`. The proofs are about their Stet source,
+and take for granted that each `size` is true and that no other thread changes a buffer.
 
+You call them through the C++ header, which is only tested. It's the header that finds overlap and
+chooses the function, supplies the default `area`, places a color at `to`, and ignores a color's flips.
+
+**Refusals**
 - A call always ends, never panics and never allocates.
-- It's refused exactly when a layout is unsound, a size is negative, it would erase an opaque
-  destination or it would flip between overlapping pictures that don't line up, and then nothing
-  changes. The reason that it gives is a true one. If there are several, it may be any of them.
-- Two parts of one picture, with its stride, always line up.
-- Each pixel that the request reaches is blended once, from the right source pixel and mask level,
+- It's refused exactly when "What you can pass" says so, and then nothing changes. The reason that it
+  gives is a true one. If there are several, it may be any of them. Refusing an overlapping mask or an
+  unknown enum value is only tested.
+- A flip is never refused for its overlap between two parts of one picture, if both have its stride.
+
+**Which pixels change**
+- Each pixel that's left after clipping is blended once, from the right source pixel and mask level,
   flipped or not. Every other byte keeps its value, including padding.
-- Each color is within 0.51 of a level of what the action's formula gives in exact fractions, and
-  each new alpha is the nearest level. That's for every action, mode, channel order and alpha
-  convention. The formula includes the cases that NOTES.md decides: the mask's level times the
-  opacity is rounded to the nearest level first, and a pixel whose alpha would round to 0 keeps its
-  bytes, unless that alpha was just erased, when they're all 0.
-- Alpha lock never changes an alpha, erasing never raises one, and painting behind never changes a
-  fully opaque pixel.
-- Alpha lock gives an opaque picture's pixel the same bytes as `over` does (`lock_is_over_if_opaque`,
-  in pixel.stet).
-- A color gives exactly the bytes and the rectangle that a large enough straight picture of that
-  color would, in any channel order. Placing a color's area at `to` is done by the header, and is
-  only tested.
+- A fully transparent source pixel changes nothing.
+- If the pictures overlap, every pixel is blended from the source as it was before the call.
 - Dragging a picture, flipped or not, moves each of its pixels by the same amount, whatever the
   canvas's edges cut off.
-- A flip gives exactly the bytes and the rectangle that pasting a mirrored copy would. That a color
-  ignores a flip is up to the header, and is only tested.
-- A fully transparent source pixel changes nothing.
-- An opaque picture's fourth byte keeps its value, and a premultiplied pixel that changes has no
-  color above its alpha.
-- The channel orders make no difference at all to a blended pixel's color or alpha
-  (`order_makes_no_difference`, in pixel.stet).
-- If the pictures overlap, every pixel is blended from the source as it was before the call.
+- A flip that isn't refused gives exactly the bytes and the rectangle that pasting a mirrored copy
+  would.
+- A color gives exactly the bytes and the rectangle that a large enough straight picture of that
+  color would, in any channel order.
 - The returned rectangle holds every changed pixel, and has one on each of its four edges. If none
   changed, it's all zeros.
-- The vector code gives the same bytes as the one-pixel function, `Recipe.blend`.
 
-The proofs stop at those three functions, and are about their Stet source. They take for granted that
-each buffer has the size that's given, that no other thread changes it, and that the edited buffer
-overlaps no other argument.
+**What they become**
+- Each color byte is within 0.51 of what the action's formula gives in exact fractions, on the scale
+  from 0 to 255, and each new alpha is rounded to the nearest. That's for every action, mode, channel
+  order and alpha convention, with three special rules:
+  - The mask's level times the opacity is first rounded to a level from 0 to 255.
+  - A premultiplied color above its alpha counts as equal to it.
+  - A pixel whose alpha would round to 0 keeps its bytes, unless that alpha was just erased. Then
+    they're all 0.
+- Alpha lock never changes an alpha, erasing never raises one, and painting behind never changes a
+  fully opaque pixel.
+- On an `opaque` destination, alpha lock gives the same bytes as `over`.
+- An `opaque` destination's alpha byte keeps its value, and a premultiplied pixel that changes has no
+  color above its alpha.
+- The channel orders make no difference to a blended pixel's color or alpha.
+- Blending 16 pixels at a time, as the library does, gives the same bytes as blending each alone.
+
+rules.stet, colors.stet, proved.stet and pixel.stet have the exact terms.
 
 ## What's only tested
 - **The C++ header,** which every caller goes through. Random pastes, with every mix of options and
