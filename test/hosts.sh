@@ -1,11 +1,11 @@
 #!/bin/sh
-# Builds the library for C++, and runs the C++ tests, demo and benchmark.
+# Builds the library for C++ as README.md does, and runs the C++ tests, demo and benchmark.
 set -eu
 
 build_library() {
   out=dist/$1
   shift
-  stet build layer_blend.stet --lib c -o "$out" "$@"
+  stet release layer_blend.stet --lib c -o "$out" --no-tests "$@"
   cc -O2 -c "$out/layer_blend_rt.c" -o "$out/rt.o"
   cc -O2 -c "$out/layer_blend_try.c" -o "$out/try.o"
 }
