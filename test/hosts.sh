@@ -10,9 +10,12 @@ build_library() {
   cc -O2 -c "$out/layer_blend_try.c" -o "$out/try.o"
 }
 
+# Takes a program's name, and then any more flags for the compiler.
 compile() {
-  c++ -std=c++17 -O2 -Wall -Wextra -Werror -I"$out" "hosts/cpp/$1.cpp" \
-    "$out/rt.o" "$out/try.o" "$out/liblayer_blend.a" -pthread -o "$out/$1"
+  name=$1
+  shift
+  c++ -std=c++17 -O2 -Wall -Wextra -Werror -I"$out" "hosts/cpp/$name.cpp" \
+    "$out/rt.o" "$out/try.o" "$out/liblayer_blend.a" -pthread -o "$out/$name" "$@"
 }
 
 run() {
@@ -38,6 +41,11 @@ widest=$!
 # This runs the SSE code, which is all that a processor without AVX2 has.
 "$out/tests" --no-avx &
 sse=$!
+
+for level in -O0 -O2; do
+  compile jump_tests $level
+  "$out/jump_tests"
+done
 
 run demo "$out/demo.ppm" > "$out/demo.txt"
 grep -q '^off a corner  *changed 60 x 76 at (0, 440)$' "$out/demo.txt"

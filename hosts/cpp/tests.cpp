@@ -17,19 +17,12 @@
 #include <thread>
 #include <vector>
 
+#include "check.hpp"
 #include "layer_blend.hpp"
 
 using namespace layer_blend;
 using Bytes = std::vector<std::uint8_t>;
 using Wide = __int128;  // No sum or product of two of a caller's numbers overflows this.
-
-#define CHECK(condition)                                                      \
-  do {                                                                        \
-    if (!(condition)) {                                                       \
-      std::fprintf(stderr, "%s:%d: %s\n", __FILE__, __LINE__, #condition);    \
-      std::exit(1);                                                           \
-    }                                                                         \
-  } while (false)
 
 namespace {
 
