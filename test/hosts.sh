@@ -42,6 +42,10 @@ widest=$!
 "$out/tests" --no-avx &
 sse=$!
 
+compile plugin -fPIC -shared
+compile plugin_tests -ldl
+"$out/plugin_tests" "$out/plugin"
+
 for level in -O0 -O2; do
   compile jump_tests $level
   "$out/jump_tests"
