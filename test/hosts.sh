@@ -42,6 +42,16 @@ widest=$!
 "$out/tests" --no-avx &
 sse=$!
 
+# With the header and the library in it, a plug-in has nothing to allocate with, and nowhere to keep
+# a thread's state. The flags leave out what the compiler would import for itself.
+compile plugin -fPIC -shared -nostartfiles -fno-exceptions -fno-stack-protector
+imports=$(nm --dynamic --undefined-only --just-symbols --without-symbol-versions "$out/plugin" | xargs)
+thread_locals=$(readelf --syms --wide "$out/plugin" | awk '$4 == "TLS" { print $8 }' | sort -u | xargs)
+if [ "$imports" != "memmove memset" ] || [ "$thread_locals" != own ]; then
+  echo "The plug-in imports: $imports. Its thread-local variables are: $thread_locals." >&2
+  exit 1
+fi
+
 compile plugin -fPIC -shared
 compile plugin_tests -ldl
 "$out/plugin_tests" "$out/plugin"

@@ -10,3 +10,7 @@ thread_local char own[256];
 extern "C" void paint(const Image &to, const SolidColor &color, const Options &options, Result &result) {
   result = blend_color(to, color, options);
 }
+
+extern "C" void paste(const Image &to, const ConstImage &from, const Options &options, Result &result) {
+  result = blend(to, from, options);
+}

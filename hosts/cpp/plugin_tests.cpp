@@ -3,7 +3,9 @@
 
 #include <array>
 #include <cerrno>
+#include <set>
 #include <thread>
+#include <vector>
 
 #include "check.hpp"
 #include "layer_blend.hpp"
@@ -68,6 +70,39 @@ void an_unknown_action_is_refused() {
   CHECK(pixel == Pixel{});
 }
 
+// Each way into the library gets each of these options, as a new thread's first call.
+void no_call_allocates_however_it_ends() {
+  std::vector<std::uint8_t> canvas(2400, 100), layer(2400, 200), levels(600, 50);
+  const Image to = {canvas.data(), 2400, 300, 2, 1200};
+  const Image too_short = {canvas.data(), 2399, 300, 2, 1200};
+  const Image window = {canvas.data(), 2400, 300, 2, 1200, Order::bgra, Alpha::opaque};
+  const ConstImage apart = {layer.data(), 2400, 300, 2, 1200}, askew = {&canvas[1], 1200, 300, 1, 1200};
+
+  std::vector<Options> all(9);
+  all[1].flip_left_right = true;
+  all[2].flip_top_bottom = true;
+  all[3].action = BlendAction::erase;
+  all[4].mask = Mask{levels.data(), 600, 300, 2, 300};
+  all[5].mask = Mask{levels.data(), 599, 300, 2, 300};
+  all[6].mask = Mask{canvas.data(), 600, 300, 2, 300};
+  all[7].clip = Rect{0, 0, -1, 1};
+  all[8].mode = Mode(200);
+
+  std::set<Status> seen;
+  const auto on_new_thread = [&](const char *name, const auto &...arguments) {
+    std::thread([&] { seen.insert(call(name, arguments...).status); }).join();
+  };
+  for (const Options &options : all) {
+    for (const Image &destination : {to, too_short, window}) {
+      on_new_thread("paint", destination, SolidColor{1, 2, 3, 128}, options);
+      for (const ConstImage &source : {apart, askew, ConstImage(to), ConstImage(too_short)}) {
+        on_new_thread("paste", destination, source, options);
+      }
+    }
+  }
+  CHECK(seen.size() == std::size_t(Status::unflippable_overlap) + 1);
+}
+
 }  // namespace
 
 int main(int argc, char **argv) {
@@ -78,5 +113,6 @@ int main(int argc, char **argv) {
   a_pixel_is_painted();
   std::thread(a_pixel_is_painted).join();
   std::thread(an_unknown_action_is_refused).join();
+  no_call_allocates_however_it_ends();
   std::puts("The tests of a plug-in passed.");
 }
