@@ -1,4 +1,5 @@
 // Tests the built library through its C++ header.
+#include <pthread.h>
 #include <setjmp.h>
 #include <signal.h>
 #include <sys/mman.h>
@@ -781,6 +782,78 @@ void a_call_is_refused_only_for_a_true_reason() {
   for (int status = 0; status <= int(Status::no_alpha_to_erase); status++) CHECK(seen[Status(status)] > 200);
 }
 
+// This and the next three have everything that the library's C entry points would stop a call for.
+void every_value_of_an_enum_is_obeyed_or_refused(Source source) {
+  Bytes memory(3 * room);
+  for (int value = 0; value < 256; value++) {
+    for (int field = 0; field < 6; field++) {
+      fill_with_noise(memory.data(), memory.size());
+      Paste paste = any_paste_from(memory, source);
+      Image &image = field % 2 ? paste.to : paste.from;
+      switch (field) {
+        case 0: case 1: image.order = Order(value); break;
+        case 2: case 3: image.alpha = Alpha(value); break;
+        case 4: paste.options.mode = Mode(value); break;
+        case 5: paste.options.action = BlendAction(value); break;
+      }
+      check_call(memory, paste);
+    }
+  }
+}
+
+// Options that were read from a damaged file could have one.
+void a_flip_that_is_neither_true_nor_false_is_refused() {
+  for (bool Options::*flip : {&Options::flip_left_right, &Options::flip_top_bottom}) {
+    Bytes canvas = grays({1, 2}), layer = grays({3, 4});
+    Options options;
+    std::memset(&(options.*flip), 2, 1);
+    CHECK(blend(row(canvas), row(layer), options).status == Status::bad_argument);
+    CHECK(blend(row(canvas), row(canvas), options).status == Status::bad_argument);
+    CHECK(canvas == grays({1, 2}));
+    CHECK(blend_color(row(canvas), {5, 5, 5}, options) && canvas == grays({5, 5}));
+  }
+}
+
+// One block of memory has both a picture and a thread's stack, and is passed whole.
+void a_destination_that_holds_the_stack_is_refused() {
+  Bytes block(1 << 20);
+  const auto paint = [](void *start) -> void * {
+    Bytes layer = grays({9});
+    const Image to = {static_cast<std::uint8_t *>(start), 1 << 20, 1, 1, 4}, pixel = {to.data, 4, 1, 1, 4};
+    CHECK(blend(to, row(layer)).status == Status::bad_argument);
+    CHECK(blend(pixel, to).status == Status::bad_argument);
+    CHECK(blend_color(to, {9, 9, 9}).status == Status::bad_argument);
+    CHECK(changed(blend(row(layer), to), {}));
+    return nullptr;
+  };
+
+  pthread_attr_t settings;
+  pthread_t thread;
+  CHECK(pthread_attr_init(&settings) == 0 && pthread_attr_setstack(&settings, &block[1 << 19], 1 << 19) == 0);
+  CHECK(pthread_create(&thread, &settings, paint, block.data()) == 0 && pthread_join(thread, nullptr) == 0);
+  pthread_attr_destroy(&settings);
+  CHECK(std::count(&block[0], &block[4], 0) == 4);
+}
+
+// These sizes aren't true, but nothing has to be read to refuse them.
+void buffers_that_cannot_exist_together_are_refused() {
+  const auto at = [](std::uintptr_t address, std::size_t size) {
+    return Image{reinterpret_cast<std::uint8_t *>(address), size, 1, 1, 4};
+  };
+  const std::uintptr_t high = 1ULL << 60, half = 1ULL << 47;
+  CHECK(blend(at(high, half + 1), at(high + half, half)).status == Status::bad_argument);
+
+  // This is what a failed mmap returns, so the buffer wraps around the end of memory.
+  const Image failed = at(-1, 4);
+  Options masked;
+  masked.mask = Mask{failed.data, 1, 1, 1, 1};
+  CHECK(blend(failed, failed).status == Status::bad_argument);
+  CHECK(blend(failed, at(1, 4)).status == Status::bad_argument);
+  CHECK(blend(at(1, 4), failed).status == Status::bad_argument);
+  CHECK(blend(failed, {}, masked).status == Status::bad_argument);
+  CHECK(blend_color(failed, {}, masked).status == Status::bad_argument);
+}
+
 // Returns every coordinate, width, height and stride that the paste has.
 std::vector<std::int64_t *> numbers_in(Paste &paste) {
   Options &options = paste.options;
@@ -1196,6 +1269,10 @@ int main(int argc, char **argv) {
   refusals_change_nothing();
   a_size_that_wrapped_around_is_blamed_on_its_picture();
   a_call_is_refused_only_for_a_true_reason();
+  for (Source source : {Source::apart, Source::shared, Source::color}) every_value_of_an_enum_is_obeyed_or_refused(source);
+  a_flip_that_is_neither_true_nor_false_is_refused();
+  a_destination_that_holds_the_stack_is_refused();
+  buffers_that_cannot_exist_together_are_refused();
   every_bit_of_a_number_counts();
   an_area_may_reach_the_source_from_far_away();
   for (Source source : {Source::apart, Source::shared, Source::color}) a_flip_goes_with_every_mix_of_options(source);
