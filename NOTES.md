@@ -15,6 +15,8 @@
 9. **A color gives exactly the bytes and the rectangle that a large enough straight picture of that color would have given.**
 10. **Dragging a flipped picture off any edge of the canvas only cuts it off.** What's left doesn't slide.
 11. **Flipping moves whole pixels,** and each is blended exactly as it would have been in that place without a flip.
+12. **A call depends only on what I pass to it,** and never on how an earlier call ended. One that I jump out of changes no byte but the pixels that it was to blend.
+13. **No call allocates or ends my program,** on any thread, in a program or in a plug-in.
 
 ## Other rules
 - Pixels are four bytes, of 8 bits for each channel, with rows from the top down. There are no 24-bit or 16-bit pixels, and no negative strides.
@@ -35,4 +37,5 @@
 - An unknown action is a bad argument. So is an unknown mode, even for an action that doesn't use it.
 - A picture with no width or no height is valid, and may have a null pointer and any stride that isn't negative. So may such a mask.
 - A buffer whose `size` is 2^48 or more, as a negative number becomes, counts as having no bytes, like a null pointer.
+- These are bad arguments too: a picture's flip whose byte is neither 0 nor 1, and a call whose own stack is inside the destination's buffer, or inside a source's that overlaps it. So are two overlapping buffers that span 2^48 bytes or more, and a buffer that overlaps the destination's if either wraps around the end of memory.
 - A bad argument is refused even if clipping would have left nothing to blend. If several are bad, the status may name any of them.

@@ -34,16 +34,29 @@ int main() {
 Save that as example.cpp, and run this with gcc or clang:
 
 ```sh
-stet release layer_blend.stet --lib c -o out
-cc -O2 -c out/layer_blend_rt.c -o out/rt.o
-cc -O2 -c out/layer_blend_try.c -o out/try.o
-link="-std=c++17 -O2 -Iout -Ihosts/cpp out/rt.o out/try.o out/liblayer_blend.a -pthread"
+stet release layer_blend.stet --lib c --freestanding -o out
+cc -O2 -ffreestanding -fPIC -c out/layer_blend_rt.c -o out/rt.o
+link="-std=c++17 -O2 -Iout -Ihosts/cpp out/rt.o out/liblayer_blend.a -pthread"
 c++ example.cpp $link -o out/example && out/example
 c++ hosts/cpp/demo.cpp $link -o out/demo && out/demo out/demo.ppm
 ```
 
 The demo draws every mode, a mask, a paste off the canvas, a window over itself, each painting
 tool, a flipped picture and its reflection.
+
+For a plug-in, add `-fPIC -shared` to the `c++` line. `--freestanding` leaves out the part of Stet's
+runtime that keeps state for each thread, so the library needs only `memmove` and `memset`. Stet
+refuses that flag for a Windows target, so write `--no-try` in its place there. The header never calls
+that part of the runtime, however the library is built.
+
+## Canceling a call
+A signal's handler may jump out of a call with `siglongjmp`, as for a timer or a memory fault. That has
+no effect on any later call, whether it pasted a picture, overlapped itself or painted a color. Its own
+work may be half done, so the pixels that it was to blend may hold anything, but no other byte of yours
+has changed.
+
+No call allocates or ends your program, whether it succeeds or is refused, on any thread, in a program
+or in a plug-in. That takes buffers whose sizes are true, and about 8 KB of stack.
 
 ## Flipping
 `flip_left_right` and `flip_top_bottom` mirror the `area`, or the whole source if there's none, inside
@@ -122,7 +135,8 @@ A call is refused, with nothing changed, if a picture or the mask doesn't fit it
 stride shorter than its rows, if a width, a height or a stride is negative, if an enum has no such
 value (even a mode that the action doesn't use), if it would erase an opaque destination, if it would
 flip between overlapping pictures that don't line up, or if the mask's buffer overlaps the
-destination's (or that of a source that overlaps the destination).
+destination's (or that of a source that overlaps the destination). NOTES.md has a few rarer cases,
+such as a destination whose buffer holds the calling thread's own stack.
 
 **Each `size` has to be true,** since nothing can check it. Threads may call at the same time, as long
 as none of them changes a buffer that another is using.
@@ -141,10 +155,11 @@ You call them through the C++ header, which is only tested. It's the header that
 chooses the function, supplies the default `area`, places a color at `to`, and ignores a color's flips.
 
 **Refusals**
-- A call always ends, never panics and never allocates.
+- A call always ends, never panics and never allocates. That the header and Stet's runtime add no
+  allocation, state or way to end the program is only tested.
 - It's refused exactly when "What you can pass" says so, and then nothing changes. The reason that it
-  gives is a true one. If there are several, it may be any of them. Refusing an overlapping mask or an
-  unknown enum value is only tested.
+  gives is a true one. If there are several, it may be any of them. Refusing an overlapping mask, an
+  unknown enum value or one of those rarer cases is only tested.
 - A flip is never refused for its overlap between two parts of one picture, if both have its stride.
 
 **Which pixels change**
@@ -186,8 +201,13 @@ rules.stet, colors.stet, proved.stet and pixel.stet have the exact terms.
   use all 64 bits of every coordinate, width, height and stride.
 - **The checks that are made at run time,** before a proved function starts. On every call, the
   header finds overlapping buffers, refuses an overlapping mask, and gives a size of 0 to a null
-  pointer, or to a buffer that's too large to exist. The C entry point that Stet generates refuses
-  unknown enum values.
+  pointer, or to a buffer that's too large to exist. It also refuses unknown enum values, and anything
+  else for which the C entry point that Stet generates would end the program.
+- **Jumping out of a call.** Random calls are left by a timer or a memory fault, and then the buffers,
+  the next call and the caller's stack are checked.
+- **That the built library never allocates.** In a plug-in, with every allocation made to fail, each
+  kind of call and each status is a new thread's first. That plug-in imports only `memmove` and
+  `memset`, and the library adds no thread-local variable to it. This has only been tried with glibc.
 - **The machine code.** The built library is compared with the formulas in floating point, on every
   pair of alphas, for every action and alpha convention, and every mode that the action uses. On
   x86-64 its vector code has three versions, for AVX-512, AVX2 and SSE4, and all of the C++ tests
@@ -199,7 +219,7 @@ rules.stet, colors.stet, proved.stet and pixel.stet have the exact terms.
   next to each row.
 - **Calls from several threads** that share a source.
 
-test/hosts.sh runs the C++ tests, the demo and the benchmark.
+test/hosts.sh builds the library as above, and runs the C++ tests, the demo and the benchmark.
 
 ## Speed
 hosts/cpp/bench.cpp gave these times for 3840 x 2160 pixels, on one core of a Xeon with AVX-512.

@@ -5,9 +5,8 @@ set -eu
 build_library() {
   out=dist/$1
   shift
-  stet release layer_blend.stet --lib c -o "$out" --no-tests "$@"
-  cc -O2 -c "$out/layer_blend_rt.c" -o "$out/rt.o"
-  cc -O2 -c "$out/layer_blend_try.c" -o "$out/try.o"
+  stet release layer_blend.stet --lib c --freestanding -o "$out" --no-tests "$@"
+  cc -O2 -ffreestanding -fPIC -c "$out/layer_blend_rt.c" -o "$out/rt.o"
 }
 
 # Takes a program's name, and then any more flags for the compiler.
@@ -15,7 +14,7 @@ compile() {
   name=$1
   shift
   c++ -std=c++17 -O2 -Wall -Wextra -Werror -I"$out" "hosts/cpp/$name.cpp" \
-    "$out/rt.o" "$out/try.o" "$out/liblayer_blend.a" -pthread -o "$out/$name" "$@"
+    "$out/rt.o" "$out/liblayer_blend.a" -pthread -o "$out/$name" "$@"
 }
 
 run() {

@@ -1,5 +1,6 @@
 // Blends one rectangle of pixels onto another, in place. This is the C++17 face of the library.
-// It keeps no state, allocates nothing and never throws.
+// It keeps no state, allocates nothing and never throws. A signal's handler may jump out of a call.
+// The pixels that it was to blend may then hold anything, but nothing else is affected.
 #pragma once
 
 #include <algorithm>
@@ -218,10 +219,36 @@ Extent extent_of(const View &view) {
   return {start, start + size_of(view)};
 }
 
-// The plain forms of the library's calls would end the process on an argument that their entry
-// point rejects, so this header uses the `try` forms. Such a call hasn't begun.
-inline Result result_of(layer_blend_TryStatus ending, const layer_blend_RectOrRefusal &answer) {
-  if (ending != layer_blend_RETURNED) return {Status::bad_argument, {}};
+// The library's entry points end the process on an argument that they reject, so the next four
+// functions have to find each one first. layer_blend_rt.h has the entry points' tests. Their `try`
+// forms are no way around that, since those keep state for each thread.
+inline bool is_known(const ConstImage &image) { return image.order <= Order::abgr && image.alpha <= Alpha::opaque; }
+
+inline bool is_known(const Options &options) {
+  return options.mode <= Mode::subtract && options.action <= BlendAction::behind;
+}
+
+// This reads the caller's own bytes, since a compiler may assume that a copy of a bool is 0 or 1.
+inline bool has_known_flips(const Options &options) {
+  const auto byte_of = [](const bool &flag) { return reinterpret_cast<const unsigned char &>(flag); };
+  return byte_of(options.flip_left_right) <= 1 && byte_of(options.flip_top_bottom) <= 1;
+}
+
+// Returns whether the library may edit `memory` while it reads the rest. `job` is a request or a
+// fill. It's on the stack, which the caller may have put inside `memory`.
+template <typename Job>
+bool can_lend(layer_blend_MutableBytes memory, const Job &job, const layer_blend_MaskOrNone &mask,
+              layer_blend_Bytes source = {}) {
+  // Unlike `Extent::overlaps`, this follows a buffer that wraps around the end of memory.
+  const auto is_apart = [&](const void *data, std::size_t size) {
+    const auto ours = reinterpret_cast<std::uintptr_t>(memory.data), theirs = reinterpret_cast<std::uintptr_t>(data);
+    return memory.size == 0 || size == 0 || (theirs - ours >= memory.size && ours - theirs >= size);
+  };
+  return memory.size < size_limit && is_apart(&job, sizeof job) && is_apart(source.data, source.size) &&
+         is_apart(mask.value.bytes.data, mask.value.bytes.size);
+}
+
+inline Result result_of(const layer_blend_RectOrRefusal &answer) {
   if (answer.kind != layer_blend_RectOrRefusal_ok) return {status_of(answer.failed), {}};
   return {Status::ok, {answer.ok.x, answer.ok.y, answer.ok.width, answer.ok.height}};
 }
@@ -236,24 +263,28 @@ inline Result blend(const Image &destination, const ConstImage &source,
   using namespace detail;
   layer_blend_Request request = request_for(destination, source, options);
   const layer_blend_MaskOrNone mask = to_c(options.mask);
-  layer_blend_RectOrRefusal answer{};
 
   // The library can't be lent the same bytes twice, so buffers that overlap are passed as one.
   const Extent to = extent_of(destination), from = extent_of(source);
   const bool is_shared = to.overlaps(from);
   const Extent edited = is_shared ? Extent{std::min(to.start, from.start), std::max(to.end, from.end)} : to;
   if (options.mask && edited.overlaps(extent_of(*options.mask))) return {Status::mask_overlaps, {}};
+  if (!is_known(destination) || !is_known(source) || !is_known(options) || !has_known_flips(options)) {
+    return {Status::bad_argument, {}};
+  }
 
   const layer_blend_MutableBytes memory = {reinterpret_cast<std::uint8_t *>(edited.start), edited.end - edited.start};
   if (!is_shared) {
     const layer_blend_Bytes bytes = {source.data, size_of(source)};
-    return result_of(layer_blend_try_blend(nullptr, memory, bytes, &request, mask, &answer), answer);
+    if (!can_lend(memory, request, mask, bytes)) return {Status::bad_argument, {}};
+    return result_of(layer_blend_blend(memory, bytes, &request, mask));
   }
 
   request.destination.offset = to.start - edited.start;
   request.source.offset = from.start - edited.start;
   const std::int64_t to_end = to.end - edited.start, from_end = from.end - edited.start;
-  return result_of(layer_blend_try_blend_within(nullptr, memory, to_end, from_end, &request, mask, &answer), answer);
+  if (!can_lend(memory, request, mask)) return {Status::bad_argument, {}};
+  return result_of(layer_blend_blend_within(memory, to_end, from_end, &request, mask));
 }
 
 // Does what `blend` would do with a large enough straight picture of `color`. With an `area`, the
@@ -264,11 +295,13 @@ inline Result blend(const Image &destination, const ConstImage &source,
 inline Result blend_color(const Image &destination, const SolidColor &color, const Options &options = {}) noexcept {
   using namespace detail;
   if (options.mask && extent_of(destination).overlaps(extent_of(*options.mask))) return {Status::mask_overlaps, {}};
+  if (!is_known(destination) || !is_known(options)) return {Status::bad_argument, {}};
 
   const layer_blend_Fill fill = fill_for(destination, color, options);
   const layer_blend_MutableBytes memory = {destination.data, size_of(destination)};
-  layer_blend_RectOrRefusal answer{};
-  return result_of(layer_blend_try_blend_color(nullptr, memory, &fill, to_c(options.mask), &answer), answer);
+  const layer_blend_MaskOrNone mask = to_c(options.mask);
+  if (!can_lend(memory, fill, mask)) return {Status::bad_argument, {}};
+  return result_of(layer_blend_blend_color(memory, &fill, mask));
 }
 
 }  // namespace layer_blend
