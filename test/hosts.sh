@@ -60,6 +60,8 @@ for level in -O0 -O2; do
   "$out/jump_tests"
 done
 
+run macro_tests
+
 run demo "$out/demo.ppm" > "$out/demo.txt"
 grep -q '^off a corner  *changed 60 x 76 at (0, 440)$' "$out/demo.txt"
 grep -q '^far away  *changed 0 x 0 at (0, 0)$' "$out/demo.txt"
