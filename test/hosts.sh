@@ -60,7 +60,10 @@ for level in -O0 -O2; do
   "$out/jump_tests"
 done
 
-run macro_tests
+for headers in "-include bits/stdc++.h" "-include cstdio" ""; do
+  compile macro_tests $headers
+  "$out/macro_tests"
+done
 
 run demo "$out/demo.ppm" > "$out/demo.txt"
 grep -q '^off a corner  *changed 60 x 76 at (0, 440)$' "$out/demo.txt"

@@ -1,17 +1,25 @@
-// Tests the header where `min` and `max` are macros, as windows.h makes them.
-#include <algorithm>
-#include <cstddef>
-#include <cstdint>
-#include <optional>
-
-#include "check.hpp"
+// Tests the header among macros like those of windows.h. test/hosts.sh builds this with all, some and
+// none of the standard headers before it, since those may use such a name or undefine it.
 
 // These count their uses, which shows that they're still the caller's own.
 int macro_uses = 0;
 #define min(a, b) (macro_uses++, (a) < (b) ? (a) : (b))
 #define max(a, b) (macro_uses++, (a) > (b) ? (a) : (b))
 
+// These are its other macros whose names a graphics library might use.
+#define near
+#define far
+#define small char
+#define interface struct
+#define RGB(red, green, blue) 0
+#define OPAQUE 2
+#define TRANSPARENT 1
+#define DIFFERENCE 11
+#define ERROR 0
+
 #include "layer_blend.hpp"
+
+#include "check.hpp"
 
 using namespace layer_blend;
 
