@@ -144,7 +144,8 @@ as none of them changes a buffer that another is using.
 Overlap is found by comparing addresses. So if the same memory is mapped twice, pass both pictures
 through the same mapping, or the result may not be what a copy would have given.
 
-Xlib defines `Status` as a macro, so write `#undef Status` between its headers and this one.
+`min` and `max` may be macros, as the Windows headers make them, and the header leaves them as they
+were. Xlib defines `Status` as a macro, so write `#undef Status` between its headers and this one.
 
 ## What's proved
 These hold for every input to the three functions in layer_blend.stet: `blend` for separate buffers,
@@ -218,6 +219,7 @@ rules.stet, colors.stet, proved.stet and pixel.stet have the exact terms.
 - **That padding isn't even read, or rewritten with the same value.** Tests put an inaccessible page
   next to each row.
 - **Calls from several threads** that share a source.
+- **The header among macros like those of windows.h,** which are defined by hand, on Linux.
 
 test/hosts.sh builds the library as above, and runs the C++ tests, the demo and the benchmark.
 

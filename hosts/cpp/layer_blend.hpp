@@ -3,6 +3,13 @@
 // The pixels that it was to blend may then hold anything, but nothing else is affected.
 #pragma once
 
+// windows.h makes these macros, which would break this header and the standard ones below. They're
+// put back at the end.
+#pragma push_macro("min")
+#pragma push_macro("max")
+#undef min
+#undef max
+
 #include <algorithm>
 #include <cstddef>
 #include <cstdint>
@@ -305,3 +312,6 @@ inline Result blend_color(const Image &destination, const SolidColor &color, con
 }
 
 }  // namespace layer_blend
+
+#pragma pop_macro("max")
+#pragma pop_macro("min")
