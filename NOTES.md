@@ -1,7 +1,7 @@
 # Notes
 
 ## Open questions about the spec
-1. **May a flip refuse an overlap whose two pictures don't line up?** The flip ticket doesn't mention overlap, and SPEC.md allows a copy's result or a refusal. Any part of a picture can be flipped over any other part (rule 4). But where the same bytes are passed as two pictures with different strides, say, we know of no general way to flip them without a copy on the heap, which the library doesn't use. For now that's refused, by the exact rule below.
+None.
 
 ## Rules that must always hold
 1. **No paste crashes my program,** wherever I put the picture and whatever widths, heights and strides I pass, as long as each buffer's `size` is true.
