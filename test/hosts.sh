@@ -16,23 +16,23 @@ build_library() (
   cc -O2 -ffreestanding -fPIC -c "$folder/layer_blend_rt.c" -o "$folder/rt.o"
 )
 
-# Takes the folder and a program's name, and then any more flags for the compiler.
+# Takes the folder and a program's path in hosts/cpp, and then any more flags for the compiler.
 compile() (
-  folder=$1 name=$2
+  folder=$1 program=$2
   shift 2
-  c++ -std=c++17 -O2 -Wall -Wextra -Werror -I"$folder" "hosts/cpp/$name.cpp" \
-    "$folder/rt.o" "$folder/liblayer_blend.a" -pthread -o "$folder/$name" "$@"
+  c++ -std=c++17 -O2 -Wall -Wextra -Werror -I"$folder" -Ihosts/cpp "hosts/cpp/$program.cpp" \
+    "$folder/rt.o" "$folder/liblayer_blend.a" -pthread -o "$folder/$(basename "$program")" "$@"
 )
 
 # The three runs of the tests go side by side. None is left running if another fails.
 trap wait EXIT
 
 build_library "$narrow" --no-avx512
-(compile "$narrow" tests; "$narrow/tests") &
+(compile "$narrow" tests/tests; "$narrow/tests") &
 jobs=$!
 
 build_library "$widest"
-compile "$widest" tests
+compile "$widest" tests/tests
 "$widest/tests" &
 jobs="$jobs $!"
 
@@ -42,7 +42,7 @@ jobs="$jobs $!"
 
 # With the header and the library in it, a plug-in has nothing to allocate with, and nowhere to keep
 # a thread's state. The flags leave out what the compiler would import for itself.
-compile "$widest" plugin -fPIC -shared -nostartfiles -fno-exceptions -fno-stack-protector
+compile "$widest" tests/plugin -fPIC -shared -nostartfiles -fno-exceptions -fno-stack-protector
 imports=$(nm --dynamic --undefined-only --just-symbols --without-symbol-versions "$widest/plugin" | xargs)
 thread_locals=$(readelf --syms --wide "$widest/plugin" | awk '$4 == "TLS" { print $8 }' | sort -u | xargs)
 if [ "$imports" != "memmove memset" ] || [ "$thread_locals" != own ]; then
@@ -50,17 +50,17 @@ if [ "$imports" != "memmove memset" ] || [ "$thread_locals" != own ]; then
   exit 1
 fi
 
-compile "$widest" plugin -fPIC -shared
-compile "$widest" plugin_tests -ldl
+compile "$widest" tests/plugin -fPIC -shared
+compile "$widest" tests/plugin_tests -ldl
 "$widest/plugin_tests" "$widest/plugin"
 
 for level in -O0 -O2; do
-  compile "$widest" jump_tests $level
+  compile "$widest" tests/jump_tests $level
   "$widest/jump_tests"
 done
 
 for headers in "-include bits/stdc++.h" "-include cstdio" ""; do
-  compile "$widest" macro_tests $headers
+  compile "$widest" tests/macro_tests $headers
   "$widest/macro_tests"
 done
 
