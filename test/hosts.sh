@@ -24,20 +24,32 @@ compile() (
     "$folder/rt.o" "$folder/liblayer_blend.a" -pthread -o "$folder/$(basename "$program")" "$@"
 )
 
+# These run on each version of the vector code.
+tests="example_tests tests"
+
+compile_tests() (
+  for name in $tests; do compile "$1" "tests/$name"; done
+)
+
+# Takes the folder, and then any arguments for the tests.
+run_tests() (
+  folder=$1
+  shift
+  for name in $tests; do "$folder/$name" "$@"; done
+)
+
 # The three runs of the tests go side by side. None is left running if another fails.
 trap wait EXIT
 
 build_library "$narrow" --no-avx512
-(compile "$narrow" tests/tests; "$narrow/tests") &
+(compile_tests "$narrow"; run_tests "$narrow") &
 jobs=$!
 
 build_library "$widest"
-compile "$widest" tests/tests
-"$widest/tests" &
+compile_tests "$widest"
+run_tests "$widest" &
 jobs="$jobs $!"
-
-# This runs the SSE code, which is all that a processor without AVX2 has.
-"$widest/tests" --no-avx &
+run_tests "$widest" --no-avx &
 jobs="$jobs $!"
 
 # With the header and the library in it, a plug-in has nothing to allocate with, and nowhere to keep
