@@ -231,6 +231,81 @@ void a_flip_refuses_pictures_that_do_not_line_up() {
   CHECK(blend(wide, tall, options) && memory == grays({6, 5, 3, 4, 5, 6}));
 }
 
+// The old pixel still shows wherever a clear one lands on it.
+void a_layer_that_is_flipped_over_itself_blends_onto_its_old_pixels() {
+  Bytes layer = {255, 0, 0, 255, 0, 0, 0, 0, 0, 0, 0, 0};
+  CHECK(changed(blend(row(layer), row(layer), left_right()), {2, 0, 1, 1}));
+  CHECK(layer == (Bytes{255, 0, 0, 255, 0, 0, 0, 0, 255, 0, 0, 255}));
+}
+
+void a_layer_is_turned_around_by_erasing_it_and_pasting_a_copy() {
+  Bytes layer = {255, 0, 0, 255, 0, 0, 0, 0, 0, 0, 0, 0}, copy = layer;
+  CHECK(changed(blend_color(row(layer), {0, 0, 0, 255}, doing(BlendAction::erase)), {0, 0, 1, 1}));
+  CHECK(layer == Bytes(12, 0));
+  CHECK(changed(blend(row(layer), row(copy), left_right()), {2, 0, 1, 1}));
+  CHECK(layer == (Bytes{0, 0, 0, 0, 0, 0, 0, 0, 255, 0, 0, 255}));
+}
+
+void alpha_lock_keeps_the_alphas_of_a_layer_that_is_flipped_over_itself() {
+  Bytes layer = {255, 0, 0, 255, 7, 7, 7, 0, 0, 0, 255, 102};
+  Options options = left_right();
+  options.action = BlendAction::alpha_lock;
+  CHECK(changed(blend(row(layer), row(layer), options), {0, 0, 3, 1}));
+  CHECK(layer == (Bytes{153, 0, 102, 255, 7, 7, 7, 0, 255, 0, 0, 102}));
+}
+
+void every_other_row_is_pasted_over_its_picture_but_only_flipped_where_it_lines_up() {
+  const auto check = [](const Options &options, Status status, const Bytes &levels, const Rect &rect) {
+    Bytes memory = grays({1, 2, 3, 4, 5, 6});
+    const Result result = blend(view(memory, 1, 6), {memory.data(), 20, 1, 3, 8}, options);
+    CHECK(result.status == status && numbers_of(result.changed) == numbers_of(rect));
+    CHECK(memory == grays(levels));
+  };
+  Options two_rows = top_bottom();
+  two_rows.area = Rect{0, 0, 1, 2};
+
+  check({}, Status::ok, {1, 3, 5, 4, 5, 6}, {0, 1, 1, 2});
+  check(top_bottom(), Status::unflippable_overlap, {1, 2, 3, 4, 5, 6}, {});
+  check(two_rows, Status::ok, {3, 1, 3, 4, 5, 6}, {0, 0, 1, 2});
+}
+
+void a_faint_brush_or_eraser_stalls() {
+  Bytes canvas = grays({63, 64}), layer = {200, 100, 50, 2, 200, 100, 50, 3};
+  Options brush, eraser = doing(BlendAction::erase);
+  brush.opacity = 2;
+  eraser.opacity = 51;
+  CHECK(changed(blend_color(row(canvas), {0, 0, 0, 255}, brush), {1, 0, 1, 1}));
+  CHECK(canvas == grays({63, 63}));
+  CHECK(changed(blend_color(row(layer), {0, 0, 0, 255}, eraser), {1, 0, 1, 1}));
+  CHECK(layer == (Bytes{200, 100, 50, 2, 200, 100, 50, 2}));
+}
+
+void the_mask_times_the_opacity_is_rounded_first() {
+  Bytes canvas = grays({0}), levels = {1};
+  Options options;
+  options.mask = Mask{levels.data(), levels.size(), 1, 1, 1};
+  options.opacity = 127;
+  CHECK(changed(blend_color(row(canvas), {255, 255, 255, 255}, options), {}) && canvas == grays({0}));
+  options.opacity = 128;
+  CHECK(changed(blend_color(row(canvas), {255, 255, 255, 255}, options), {0, 0, 1, 1}) && canvas == grays({1}));
+}
+
+void a_mask_overlaps_the_destination_by_its_whole_size() {
+  Bytes memory = {9, 9, 9, 255, 255};
+  Options options;
+  options.mask = Mask{&memory[4], 1, 1, 1, 1};
+  CHECK(blend_color({memory.data(), 5, 1, 1, 4}, {1, 2, 3, 255}, options).status == Status::mask_overlaps);
+  CHECK(memory == (Bytes{9, 9, 9, 255, 255}));
+  CHECK(changed(blend_color({memory.data(), 4, 1, 1, 4}, {1, 2, 3, 255}, options), {0, 0, 1, 1}));
+  CHECK(memory == (Bytes{1, 2, 3, 255, 255}));
+}
+
+void blend_reads_a_color_as_an_empty_picture() {
+  Bytes canvas = grays({9});
+  CHECK(changed(blend(row(canvas), {0, 0, 0, 255}), {}) && canvas == grays({9}));
+  CHECK(changed(blend_color(row(canvas), {0, 0, 0, 255}), {0, 0, 1, 1}) && canvas == grays({0}));
+}
+
 // These are ways to call the library that a second `blend`, or a new field or status in the wrong
 // place, would break.
 void older_callers_still_compile() {
@@ -270,6 +345,14 @@ int main(int argc, char **argv) {
   the_largest_area_is_flipped();
   a_flip_makes_no_difference_to_a_color();
   a_flip_refuses_pictures_that_do_not_line_up();
+  a_layer_that_is_flipped_over_itself_blends_onto_its_old_pixels();
+  a_layer_is_turned_around_by_erasing_it_and_pasting_a_copy();
+  alpha_lock_keeps_the_alphas_of_a_layer_that_is_flipped_over_itself();
+  every_other_row_is_pasted_over_its_picture_but_only_flipped_where_it_lines_up();
+  a_faint_brush_or_eraser_stalls();
+  the_mask_times_the_opacity_is_rounded_first();
+  a_mask_overlaps_the_destination_by_its_whole_size();
+  blend_reads_a_color_as_an_empty_picture();
   older_callers_still_compile();
   std::puts("The examples passed.");
 }
