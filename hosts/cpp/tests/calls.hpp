@@ -3,6 +3,7 @@
 
 #include <array>
 #include <limits>
+#include <optional>
 #include <vector>
 
 #include "layer_blend.hpp"
@@ -12,6 +13,17 @@ using Bytes = std::vector<std::uint8_t>;
 
 constexpr auto most = std::numeric_limits<std::int64_t>::max();
 constexpr auto least = std::numeric_limits<std::int64_t>::min();
+
+constexpr int action_count = 4;
+
+// One call's arguments.
+struct Paste {
+  Image to, from;
+  Options options;
+  std::optional<SolidColor> color = {};  // If there's one, it's the source, and `from` is unused.
+
+  Result run() const { return color ? blend_color(to, *color, options) : blend(to, from, options); }
+};
 
 inline Image view(Bytes &bytes, std::int64_t width, std::int64_t height) {
   return {bytes.data(), bytes.size(), width, height, 4 * width};
