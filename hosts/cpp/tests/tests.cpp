@@ -10,29 +10,18 @@
 #include <cstdlib>
 #include <cstring>
 #include <map>
-#include <random>
 #include <thread>
 #include <vector>
 
 #include "calls.hpp"
 #include "check.hpp"
 #include "model.hpp"
+#include "random_calls.hpp"
 #include "vector_code.hpp"
 
 using namespace layer_blend;
 
 namespace {
-
-std::mt19937_64 rng(1);
-
-std::int64_t below(std::int64_t limit) { return static_cast<std::int64_t>(rng() % limit); }
-
-void fill_with_noise(std::uint8_t *data, std::size_t size) {
-  for (std::size_t i = 0; i < size; i += 8) {
-    const std::uint64_t noise = rng();
-    std::memcpy(data + i, &noise, std::min<std::size_t>(8, size - i));
-  }
-}
 
 // Pages of noise, each between two that end the process if they're read or written.
 class FencedPages {
@@ -90,74 +79,6 @@ void colors_follow_the_formula(Options options, Alpha from_alpha, Alpha to_alpha
   }
 }
 
-Point any_point() { return {below(13) - 6, below(5) - 2}; }
-
-Rect any_rect() {
-  const Point corner = any_point();
-  return {corner.x, corner.y, below(4) ? below(50) : 700, below(12)};
-}
-
-// Returns any action that this destination allows.
-BlendAction any_action(const Image &to) {
-  const auto action = BlendAction(below(action_count));
-  return action == BlendAction::erase && to.alpha == Alpha::opaque ? BlendAction::over : action;
-}
-
-// Each option is there or not, whatever the others are, and no number is always 0.
-Options any_options(const Image &to, const std::uint8_t *levels) {
-  Options options = doing(any_action(to));
-  options.to = any_point();
-  if (below(2)) options.area = any_rect();
-  if (below(2)) options.clip = any_rect();
-  if (below(2)) {
-    const std::int64_t width = 1 + below(below(4) ? 50 : 700), height = 1 + below(8);
-    const std::int64_t stride = width + below(9);
-    options.mask = Mask{levels, std::size_t((height - 1) * stride + width), width, height, stride, any_point()};
-  }
-  options.mode = Mode(below(11));
-  if (below(2)) options.opacity = below(256);
-  return options;
-}
-
-void add_any_flip(Options &options) {
-  const int ways = 1 + below(3);
-  options.flip_left_right = ways & 1;
-  options.flip_top_bottom = ways & 2;
-}
-
-// This is enough bytes for any of these pictures or masks, and for where it's put.
-constexpr std::size_t room = 6000;
-
-// Returns a paste whose destination starts in the first `room` bytes of `memory`. Its source starts
-// there too if they're to share memory, and otherwise in the next. Its mask is in the third.
-Paste any_paste(Bytes &memory, bool is_shared) {
-  const auto any_image = [](std::uint8_t *start) {
-    const std::int64_t width = 1 + below(50), height = 1 + below(12);
-    const std::int64_t stride = 4 * width + below(2) * below(40);
-    const std::size_t size = (height - 1) * stride + 4 * width + below(2) * below(9);
-    return Image{start + below(100), size, width, height, stride, Order(below(4)), Alpha(below(3))};
-  };
-  const Image to = any_image(&memory[0]);
-  return {to, any_image(&memory[is_shared ? 0 : room]), any_options(to, &memory[2 * room])};
-}
-
-SolidColor any_color() {
-  const auto level = [] { return std::uint8_t(below(4) ? below(256) : 255); };
-  return {level(), level(), level(), level()};
-}
-
-Paste any_color_paste(Bytes &memory) {
-  Paste paste = any_paste(memory, false);
-  return {paste.to, {}, paste.options, any_color()};
-}
-
-// The header has a way into the library for each of these.
-enum class Source { apart, shared, color };
-
-Paste any_paste_from(Bytes &memory, Source source) {
-  return source == Source::color ? any_color_paste(memory) : any_paste(memory, source == Source::shared);
-}
-
 void every_mix_of_options_is_obeyed(Source source) {
   Bytes memory(3 * room);
   int drawn = 0;
@@ -206,39 +127,6 @@ void a_size_that_wrapped_around_is_blamed_on_its_picture() {
   CHECK(blend(view(canvas, 2, 2), Image{&layer[8], std::size_t(-8 * 2), 2, 2, -8}).status == Status::bad_source);
   CHECK(blend(view(canvas, 2, 2), view(layer, 2, 2), masked).status == Status::bad_mask);
   CHECK(canvas == Bytes(16, 7));
-}
-
-// Takes a picture or a mask to the edge of being valid, or just past it.
-template <typename View>
-void disturb(View &view) {
-  switch (below(9)) {
-    case 0: view.data = nullptr; break;
-    case 1: view.size -= view.size > 0; break;
-    case 2: view.stride--; break;
-    case 3: view.width = -below(2); break;
-    case 4: view.height = -below(2); break;
-    case 5: view.height = view.size = 0; break;
-    case 6: view.data = nullptr, view.width = 0; break;
-    case 7: view.size = -std::size_t(1 + below(room)); break;
-    case 8: view.size = (std::size_t(1) << (48 + below(16))) + 3; break;
-  }
-}
-
-void disturb(Paste &paste, Bytes &memory) {
-  Options &options = paste.options;
-  Image &image = below(2) ? paste.to : paste.from;
-  auto &rect = below(2) ? options.area : options.clip;
-  switch (below(12)) {
-    case 0: image.order = Order(below(2) ? 4 : 255); break;
-    case 1: image.alpha = Alpha(below(2) ? 3 : 255); break;
-    case 2: options.mode = Mode(below(2) ? 11 : 255); break;
-    case 3: if (rect) (below(2) ? rect->width : rect->height) = -below(2); break;
-    case 4: case 5: if (options.mask) disturb(*options.mask); break;
-    case 6: case 7: if (options.mask) options.mask->data = &memory[below(2) * room + below(2000)]; break;
-    case 8: options.action = BlendAction(below(2) ? action_count : 255); break;
-    case 9: options.action = BlendAction::erase; break;
-    default: disturb(image);
-  }
 }
 
 void a_call_is_refused_only_for_a_true_reason() {
@@ -323,18 +211,6 @@ void buffers_that_cannot_exist_together_are_refused() {
   CHECK(blend(at(1, 4), failed).status == Status::bad_argument);
   CHECK(blend(failed, {}, masked).status == Status::bad_argument);
   CHECK(blend_color(failed, {}, masked).status == Status::bad_argument);
-}
-
-// Returns every coordinate, width, height and stride that the paste has.
-std::vector<std::int64_t *> numbers_in(Paste &paste) {
-  Options &options = paste.options;
-  std::vector<std::int64_t *> numbers = {&options.to.x, &options.to.y};
-  const auto add = [&](auto &...more) { (numbers.push_back(&more), ...); };
-  for (Image *image : {&paste.to, &paste.from}) add(image->width, image->height, image->stride);
-  if (auto &area = options.area) add(area->x, area->y, area->width, area->height);
-  if (auto &clip = options.clip) add(clip->x, clip->y, clip->width, clip->height);
-  if (auto &mask = options.mask) add(mask->width, mask->height, mask->stride, mask->at.x, mask->at.y);
-  return numbers;
 }
 
 // A number that differs from an ordinary one in a single high bit would act like it, if it were cut
@@ -652,13 +528,6 @@ void each_thread_gets_its_own_rectangle() {
   for (int x = 0; x < 4; x++) threads.emplace_back(flip_pixel, x);
   for (std::thread &thread : threads) thread.join();
 }
-
-std::int64_t wild_number() {
-  static const std::int64_t edges[] = {least, -(1LL << 32), -(1LL << 31), 1LL << 31, 1LL << 32, 1LL << 62, most};
-  return below(8) == 0 ? edges[below(7)] : below(40) - 4;
-}
-
-Rect wild_rect() { return {wild_number(), wild_number(), wild_number(), wild_number()}; }
 
 void no_numbers_crash_it() {
   FencedPages pages(3);
