@@ -14,7 +14,7 @@ using Bytes = std::vector<std::uint8_t>;
 constexpr auto most = std::numeric_limits<std::int64_t>::max();
 constexpr auto least = std::numeric_limits<std::int64_t>::min();
 
-constexpr int action_count = 4;
+constexpr int mode_count = 11, action_count = 4;
 
 // One call's arguments.
 struct Paste {

@@ -26,6 +26,16 @@ inline Rect any_rect() {
   return {corner.x, corner.y, below(4) ? below(50) : 700, below(12)};
 }
 
+// Its rows may have padding, and its buffer may have a few bytes to spare.
+inline Image any_image(std::uint8_t *data, std::int64_t max_width, std::int64_t max_height) {
+  const std::int64_t width = 1 + below(max_width), height = 1 + below(max_height);
+  const std::int64_t stride = 4 * width + below(2) * below(40);
+  const std::size_t size = (height - 1) * stride + 4 * width + below(2) * below(9);
+  return {data, size, width, height, stride, Order(below(4)), Alpha(below(3))};
+}
+
+inline Mode any_mode() { return Mode(below(mode_count)); }
+
 // Returns any action that this destination allows.
 inline BlendAction any_action(const Image &to) {
   const auto action = BlendAction(below(action_count));
@@ -43,7 +53,7 @@ inline Options any_options(const Image &to, const std::uint8_t *levels) {
     const std::int64_t stride = width + below(9);
     options.mask = Mask{levels, std::size_t((height - 1) * stride + width), width, height, stride, any_point()};
   }
-  options.mode = Mode(below(11));
+  options.mode = any_mode();
   if (below(2)) options.opacity = below(256);
   return options;
 }
@@ -60,14 +70,9 @@ constexpr std::size_t room = 6000;
 // Returns a paste whose destination starts in the first `room` bytes of `memory`. Its source starts
 // there too if they're to share memory, and otherwise in the next. Its mask is in the third.
 inline Paste any_paste(Bytes &memory, bool is_shared) {
-  const auto any_image = [](std::uint8_t *start) {
-    const std::int64_t width = 1 + below(50), height = 1 + below(12);
-    const std::int64_t stride = 4 * width + below(2) * below(40);
-    const std::size_t size = (height - 1) * stride + 4 * width + below(2) * below(9);
-    return Image{start + below(100), size, width, height, stride, Order(below(4)), Alpha(below(3))};
-  };
-  const Image to = any_image(&memory[0]);
-  return {to, any_image(&memory[is_shared ? 0 : room]), any_options(to, &memory[2 * room])};
+  const Image to = any_image(&memory[below(100)], 50, 12);
+  const Image from = any_image(&memory[(is_shared ? 0 : room) + below(100)], 50, 12);
+  return {to, from, any_options(to, &memory[2 * room])};
 }
 
 inline SolidColor any_color() {
@@ -82,6 +87,7 @@ inline Paste any_color_paste(Bytes &memory) {
 
 // The header has a way into the library for each of these.
 enum class Source { apart, shared, color };
+constexpr Source sources[] = {Source::apart, Source::shared, Source::color};
 
 inline Paste any_paste_from(Bytes &memory, Source source) {
   return source == Source::color ? any_color_paste(memory) : any_paste(memory, source == Source::shared);
@@ -110,7 +116,7 @@ inline void disturb(Paste &paste, Bytes &memory) {
   switch (below(12)) {
     case 0: image.order = Order(below(2) ? 4 : 255); break;
     case 1: image.alpha = Alpha(below(2) ? 3 : 255); break;
-    case 2: options.mode = Mode(below(2) ? 11 : 255); break;
+    case 2: options.mode = Mode(below(2) ? mode_count : 255); break;
     case 3: if (rect) (below(2) ? rect->width : rect->height) = -below(2); break;
     case 4: case 5: if (options.mask) disturb(*options.mask); break;
     case 6: case 7: if (options.mask) options.mask->data = &memory[below(2) * room + below(2000)]; break;
@@ -120,8 +126,8 @@ inline void disturb(Paste &paste, Bytes &memory) {
   }
 }
 
-// Returns every coordinate, width, height and stride that the paste has.
-inline std::vector<std::int64_t *> numbers_in(Paste &paste) {
+// Changes one high bit of any coordinate, width, height or stride that the paste has.
+inline void change_any_high_bit(Paste &paste) {
   Options &options = paste.options;
   std::vector<std::int64_t *> numbers = {&options.to.x, &options.to.y};
   const auto add = [&](auto &...more) { (numbers.push_back(&more), ...); };
@@ -129,9 +135,10 @@ inline std::vector<std::int64_t *> numbers_in(Paste &paste) {
   if (auto &area = options.area) add(area->x, area->y, area->width, area->height);
   if (auto &clip = options.clip) add(clip->x, clip->y, clip->width, clip->height);
   if (auto &mask = options.mask) add(mask->width, mask->height, mask->stride, mask->at.x, mask->at.y);
-  return numbers;
+  *numbers[below(numbers.size())] ^= std::int64_t(std::uint64_t(1) << (16 + below(48)));
 }
 
+// Returns a small number, or now and then one that's at the edge of 32 or 64 bits.
 inline std::int64_t wild_number() {
   static const std::int64_t edges[] = {least, -(1LL << 32), -(1LL << 31), 1LL << 31, 1LL << 32, 1LL << 62, most};
   return below(8) == 0 ? edges[below(7)] : below(40) - 4;

@@ -53,9 +53,7 @@ class FencedPages {
   std::uint8_t *start_;
 };
 
-// Stet's tests run vector code a lane at a time, so this tries the real instructions, on every pair
-// of alphas in every convention.
-void colors_follow_the_formula(Options options, Alpha from_alpha, Alpha to_alpha, bool is_masked) {
+void check_every_pair_of_alphas(Options options, Alpha from_alpha, Alpha to_alpha, bool is_masked) {
   Bytes layer(4 << 16), canvas(4 << 16), levels(1 << 16, 255);
   const Image from = {layer.data(), layer.size(), 256, 256, 1024, Order(below(4)), from_alpha};
   const Image to = {canvas.data(), canvas.size(), 256, 256, 1024, Order(below(4)), to_alpha};
@@ -76,6 +74,29 @@ void colors_follow_the_formula(Options options, Alpha from_alpha, Alpha to_alpha
   CHECK(blend(to, from, options));
   for (int i = 0; i < 1 << 16; i++) {
     check_pixel(to, from, options, levels[i], &layer[4 * i], &before[4 * i], &canvas[4 * i]);
+  }
+}
+
+// Stet's tests run vector code a lane at a time, so this tries the real instructions, on every pair
+// of alphas in every convention.
+void colors_follow_the_formula() {
+  const Alpha conventions[] = {Alpha::straight, Alpha::premultiplied, Alpha::opaque};
+  for (bool is_masked : {false, true}) {
+    for (Alpha to : conventions) {
+      for (Alpha from : conventions) {
+        const auto check = [&](BlendAction action, Mode mode) {
+          check_every_pair_of_alphas(doing(action, mode), from, to, is_masked);
+        };
+        for (int mode = 0; mode < mode_count; mode++) {
+          check(BlendAction::over, Mode(mode));
+          check(BlendAction::alpha_lock, Mode(mode));
+        }
+
+        // The mode plays no part in these two.
+        if (to != Alpha::opaque) check(BlendAction::erase, any_mode());
+        check(BlendAction::behind, any_mode());
+      }
+    }
   }
 }
 
@@ -220,8 +241,7 @@ void every_bit_of_a_number_counts() {
   for (int i = 0; i < 30000; i++) {
     fill_with_noise(memory.data(), memory.size());
     Paste paste = any_paste_from(memory, Source(i % 3));
-    const std::vector<std::int64_t *> numbers = numbers_in(paste);
-    *numbers[below(numbers.size())] ^= std::int64_t(std::uint64_t(1) << (16 + below(48)));
+    change_any_high_bit(paste);
     check_call(memory, paste);
   }
 }
@@ -248,8 +268,7 @@ void a_flip_goes_with_every_mix_of_options(Source source) {
     fill_with_noise(memory.data(), memory.size());
     Paste paste = any_paste_from(memory, source);
     add_any_flip(paste.options);
-    const std::vector<std::int64_t *> numbers = numbers_in(paste);
-    if (i % 4 == 0) *numbers[below(numbers.size())] ^= std::int64_t(std::uint64_t(1) << (16 + below(48)));
+    if (i % 4 == 0) change_any_high_bit(paste);
     if (i % 4 == 1) disturb(paste, memory);
     seen[check_call(memory, paste)]++;
   }
@@ -284,19 +303,13 @@ void any_part_of_a_picture_flips_over_any_other() {
 void overlap_gives_what_a_copy_would() {
   Bytes memory(16000), levels(room);
   fill_with_noise(levels.data(), levels.size());
-  const auto any_image = [&] {
-    const std::int64_t width = 1 + below(below(4) ? 30 : 700), height = 1 + below(5);
-    const std::int64_t stride = 4 * width + below(40);
-    const std::size_t size = (height - 1) * stride + 4 * width;
-    return Image{&memory[below(300)], size, width, height, stride, Order(below(4)), Alpha(below(3))};
-  };
-
   for (int i = 0; i < 40000; i++) {
     fill_with_noise(memory.data(), memory.size());
-    const Image to = any_image(), from = any_image();
+    const Image to = any_image(&memory[below(300)], below(4) ? 30 : 700, 5);
+    const Image from = any_image(&memory[below(300)], below(4) ? 30 : 700, 5);
     Options options;
     options.to = {below(9) - 4, below(3) - 1};
-    options.mode = Mode(below(11));
+    options.mode = any_mode();
     if (i % 2) options = any_options(to, levels.data());
 
     Bytes expected = memory, separate = memory;
@@ -369,7 +382,7 @@ void padding_is_neither_read_nor_written() {
         const Image mask = levels.rows(width, 3, is_at_end, 1);
         options.mask = Mask{mask.data, mask.size, width, 3, mask.stride, options.to};
         if (below(2)) options.mask.reset();
-        options.mode = static_cast<Mode>(below(11));
+        options.mode = any_mode();
         options.action = any_action(to);
         CHECK(blend(to, from, options));
         CHECK(blend(to, to, options));
@@ -409,9 +422,9 @@ void rows_may_be_more_than_4_gigabytes_apart() {
 
   // A picture may also start that far into one that it overlaps.
   const Image second_row = {huge.data + stride, 80, 20, 1, 80};
-  Options erase;
-  erase.mode = Mode::subtract;
-  CHECK(blend(second_row, huge, erase).changed == (Rect{3, 0, 17, 1}));
+  Options subtract;
+  subtract.mode = Mode::subtract;
+  CHECK(blend(second_row, huge, subtract).changed == (Rect{3, 0, 17, 1}));
   CHECK(blend(huge, second_row).changed == (Rect{0, 0, 20, 1}));
   CHECK(blend_color(huge, {1, 2, 3}).changed == (Rect{0, 0, 20, 2}));
   CHECK(second_row.data[78] == 3);
@@ -511,7 +524,7 @@ void threads_may_share_a_source() {
 
 // The calls are tiny, so that the threads spend most of their time in the header.
 void each_thread_gets_its_own_rectangle() {
-  const auto flip_pixel = [](std::int64_t x) {
+  const auto keep_inverting_pixel = [](std::int64_t x) {
     Bytes canvas(4 * 4, 255), white(4, 255);
     Options options;
     options.to = {x, 0};
@@ -525,7 +538,7 @@ void each_thread_gets_its_own_rectangle() {
   };
 
   std::vector<std::thread> threads;
-  for (int x = 0; x < 4; x++) threads.emplace_back(flip_pixel, x);
+  for (int x = 0; x < 4; x++) threads.emplace_back(keep_inverting_pixel, x);
   for (std::thread &thread : threads) thread.join();
 }
 
@@ -561,31 +574,25 @@ void no_numbers_crash_it() {
 int main(int argc, char **argv) {
   choose_vector_code(argc, argv);
 
-  for (int i = 0; i < 18; i++) {
-    const Alpha from = Alpha(i % 3), to = Alpha(i / 3 % 3);
-    const auto check = [&](BlendAction action, int mode) { colors_follow_the_formula(doing(action, Mode(mode)), from, to, i >= 9); };
-    for (int mode = 0; mode < 11; mode++) check(BlendAction::over, mode), check(BlendAction::alpha_lock, mode);
-    if (to != Alpha::opaque) check(BlendAction::erase, below(11));
-    check(BlendAction::behind, below(11));
-  }
-  for (Source source : {Source::apart, Source::shared, Source::color}) every_mix_of_options_is_obeyed(source);
+  colors_follow_the_formula();
+  for (Source source : sources) every_mix_of_options_is_obeyed(source);
   refusals_change_nothing();
   a_size_that_wrapped_around_is_blamed_on_its_picture();
   a_call_is_refused_only_for_a_true_reason();
-  for (Source source : {Source::apart, Source::shared, Source::color}) every_value_of_an_enum_is_obeyed_or_refused(source);
+  for (Source source : sources) every_value_of_an_enum_is_obeyed_or_refused(source);
   a_flip_that_is_neither_true_nor_false_is_refused();
   a_destination_that_holds_the_stack_is_refused();
   buffers_that_cannot_exist_together_are_refused();
   every_bit_of_a_number_counts();
   an_area_may_reach_the_source_from_far_away();
-  for (Source source : {Source::apart, Source::shared, Source::color}) a_flip_goes_with_every_mix_of_options(source);
+  for (Source source : sources) a_flip_goes_with_every_mix_of_options(source);
   any_part_of_a_picture_flips_over_any_other();
   overlap_gives_what_a_copy_would();
   a_color_gives_what_a_picture_of_it_would();
   overlap_is_refused_only_for_a_mask_or_a_bad_picture();
   padding_is_neither_read_nor_written();
   rows_may_be_more_than_4_gigabytes_apart();
-  for (Source source : {Source::apart, Source::shared, Source::color}) an_abandoned_call_leaves_no_trace_but_its_pixels(source);
+  for (Source source : sources) an_abandoned_call_leaves_no_trace_but_its_pixels(source);
   threads_may_share_a_source();
   each_thread_gets_its_own_rectangle();
   no_numbers_crash_it();
