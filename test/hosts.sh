@@ -25,7 +25,7 @@ compile() (
 )
 
 # These run on each version of the vector code.
-tests="example_tests tests"
+tests="example_tests tests jump_tests"
 
 compile_tests() (
   for name in $tests; do compile "$1" "tests/$name"; done
@@ -66,11 +66,6 @@ compile "$widest" tests/plugin -fPIC -shared
 compile "$widest" tests/plugin_tests -ldl
 "$widest/plugin_tests" "$widest/plugin"
 
-for level in -O0 -O2; do
-  compile "$widest" tests/jump_tests $level
-  "$widest/jump_tests"
-done
-
 for headers in "-include bits/stdc++.h" "-include cstdio" ""; do
   compile "$widest" tests/macro_tests $headers
   "$widest/macro_tests"
@@ -89,5 +84,10 @@ grep -q '^turned around  *changed 96 x 96 at (602, 242)$' "$widest/demo.txt"
 grep -q '^its reflection  *changed 104 x 52 at (598, 342)$' "$widest/demo.txt"
 
 for job in $jobs; do wait "$job"; done
+
+# This replaces a program that those jobs ran, so it has to come after them.
+compile "$widest" tests/jump_tests -O0
+"$widest/jump_tests"
+
 compile "$widest" bench
 "$widest/bench"

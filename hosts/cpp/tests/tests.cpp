@@ -1,7 +1,5 @@
 // Tests the built library through its C++ header.
 #include <pthread.h>
-#include <setjmp.h>
-#include <signal.h>
 #include <sys/mman.h>
 #include <unistd.h>
 
@@ -435,71 +433,6 @@ void rows_may_be_more_than_4_gigabytes_apart() {
   munmap(memory, size);
 }
 
-sigjmp_buf way_back;
-
-// Makes a paste, and jumps out of it if it touches `page`. With no page, it makes the paste over and
-// over until a timer jumps out, which may be at any instruction. Returns whether there was a jump.
-bool abandon(const Paste &paste, std::uint8_t *page, std::size_t page_size) {
-  const int cause = page ? SIGSEGV : SIGALRM;
-  signal(cause, [](int) { siglongjmp(way_back, 1); });
-  volatile bool has_jumped = true;
-  if (sigsetjmp(way_back, 1) == 0) {
-    if (!page) {
-      for (ualarm(1 + below(50), 0);;) (void)paste.run();
-    }
-    CHECK(mprotect(page, page_size, below(2) ? PROT_NONE : PROT_READ) == 0);
-    (void)paste.run();
-    has_jumped = false;
-  }
-  signal(cause, SIG_DFL);
-  if (page) CHECK(mprotect(page, page_size, PROT_READ | PROT_WRITE) == 0);
-  return has_jumped;
-}
-
-// Checks a call from below some noise on the stack, which covers any earlier call's frames.
-__attribute__((noinline)) void check_call_below_noise(Bytes &memory, const Paste &paste) {
-  volatile std::uint64_t noise[2048];
-  const std::uint64_t seed = rng();
-  for (std::size_t i = 0; i < std::size(noise); i++) noise[i] = seed * i;
-  check_call(memory, paste);
-  for (std::size_t i = 0; i < std::size(noise); i++) CHECK(noise[i] == seed * i);
-}
-
-void an_abandoned_call_leaves_no_trace_but_its_pixels(Source source) {
-  Bytes memory(3 * room);
-  const auto any_call = [&](Source kind) {
-    Paste paste = any_paste_from(memory, kind);
-    if (below(2)) add_any_flip(paste.options);
-    if (below(4) == 0) disturb(paste, memory);
-    return paste;
-  };
-
-  const std::size_t page_size = sysconf(_SC_PAGESIZE);
-  const std::size_t first_page = -reinterpret_cast<std::uintptr_t>(memory.data()) % page_size;
-  const std::int64_t page_count = first_page < memory.size() ? (memory.size() - first_page) / page_size : 0;
-  int drawn = 0;
-  for (int i = 0; i < 3000; i++) {
-    fill_with_noise(memory.data(), memory.size());
-    const Paste paste = any_call(source);
-    Bytes expected = memory;
-    std::uint8_t *page = i % 2 && page_count > 0 ? &memory[first_page + below(page_count) * page_size] : nullptr;
-    drawn += abandon(paste, page, page_size) && memory != expected;
-
-    // The pixels that it was to blend may hold anything.
-    const bool is_valid = faults_of(paste).empty();
-    for (std::int64_t y = 0; is_valid && y < paste.to.height; y++) {
-      for (std::int64_t x = 0; x < paste.to.width; x++) {
-        const std::uint8_t *pixel = paste.to.data + y * paste.to.stride + 4 * x;
-        if (source_of(paste, x, y)) std::copy_n(pixel, 4, &expected[pixel - memory.data()]);
-      }
-    }
-    CHECK(memory == expected);
-
-    check_call_below_noise(memory, any_call(Source(below(3))));
-  }
-  CHECK(drawn > 0);
-}
-
 void threads_may_share_a_source() {
   Bytes layer(200 * 200 * 4);
   fill_with_noise(layer.data(), layer.size());
@@ -592,7 +525,6 @@ int main(int argc, char **argv) {
   overlap_is_refused_only_for_a_mask_or_a_bad_picture();
   padding_is_neither_read_nor_written();
   rows_may_be_more_than_4_gigabytes_apart();
-  for (Source source : sources) an_abandoned_call_leaves_no_trace_but_its_pixels(source);
   threads_may_share_a_source();
   each_thread_gets_its_own_rectangle();
   no_numbers_crash_it();
