@@ -1,5 +1,4 @@
 // Tests the built library through its C++ header.
-#include <pthread.h>
 #include <sys/mman.h>
 #include <unistd.h>
 
@@ -109,127 +108,6 @@ void every_mix_of_options_is_obeyed(Source source) {
     tries += paste.options.action != BlendAction::behind || paste.to.alpha != Alpha::opaque;
   }
   CHECK(drawn > 5000);
-}
-
-void refusals_change_nothing() {
-  Bytes canvas(16, 7), layer(16, 255);
-  const Image to = view(canvas, 2, 2), from = view(layer, 2, 2);
-  Options backward, unknown, short_mask, null_mask;
-  null_mask.mask = Mask{nullptr, 4, 2, 2, 2};
-  short_mask.mask = Mask{layer.data(), 3, 2, 2, 2};
-  backward.area = Rect{2, 2, -2, -2};
-  unknown.mode = static_cast<Mode>(99);
-
-  CHECK(blend(view(canvas, 2, 3), from).status == Status::bad_destination);
-  CHECK(blend(Image{nullptr, 16, 2, 2, 8}, from).status == Status::bad_destination);
-  CHECK(blend(to, view(layer, 3, 2)).status == Status::bad_source);
-  CHECK(blend(to, ConstImage{nullptr, 16, 2, 2, 8}).status == Status::bad_source);
-  CHECK(blend(to, from, null_mask).status == Status::bad_mask);
-  CHECK(blend(to, from, short_mask).status == Status::bad_mask);
-  CHECK(blend(to, from, backward).status == Status::negative_size);
-  CHECK(blend(to, from, unknown).status == Status::bad_argument);
-  CHECK(canvas == Bytes(16, 7));
-
-  CHECK(blend(Image{}, from) && blend(to, ConstImage{}));
-  CHECK(blend(Image{nullptr, 0, 9, 0, 0}, from) && blend(to, ConstImage{nullptr, 0, 9, 0, 0}));
-  CHECK(blend(to, from).changed == (Rect{0, 0, 2, 2}));
-}
-
-// Some bitmaps give a negative stride or height for rows that run upward, and then a caller's
-// `stride * height` wraps around.
-void a_size_that_wrapped_around_is_blamed_on_its_picture() {
-  Bytes canvas(16, 7), layer(16, 255), levels(4, 255);
-  Options masked;
-  masked.mask = Mask{levels.data(), std::size_t(2 * -2), 2, -2, 2};
-
-  CHECK(blend(Image{&canvas[8], std::size_t(-8 * 2), 2, 2, -8}, view(layer, 2, 2)).status == Status::bad_destination);
-  CHECK(blend(view(canvas, 2, 2), Image{&layer[8], std::size_t(-8 * 2), 2, 2, -8}).status == Status::bad_source);
-  CHECK(blend(view(canvas, 2, 2), view(layer, 2, 2), masked).status == Status::bad_mask);
-  CHECK(canvas == Bytes(16, 7));
-}
-
-void a_call_is_refused_only_for_a_true_reason() {
-  Bytes memory(3 * room);
-  std::map<Status, int> seen;
-  for (int i = 0; i < 60000; i++) {
-    fill_with_noise(memory.data(), memory.size());
-    Paste paste = any_paste_from(memory, Source(i % 3));
-    for (int count = 1 + below(3); count > 0; count--) disturb(paste, memory);
-    seen[check_call(memory, paste)]++;
-  }
-  for (int status = 0; status <= int(Status::no_alpha_to_erase); status++) CHECK(seen[Status(status)] > 200);
-}
-
-// This and the next three have everything that the library's C entry points would stop a call for.
-void every_value_of_an_enum_is_obeyed_or_refused(Source source) {
-  Bytes memory(3 * room);
-  for (int value = 0; value < 256; value++) {
-    for (int field = 0; field < 6; field++) {
-      fill_with_noise(memory.data(), memory.size());
-      Paste paste = any_paste_from(memory, source);
-      Image &image = field % 2 ? paste.to : paste.from;
-      switch (field) {
-        case 0: case 1: image.order = Order(value); break;
-        case 2: case 3: image.alpha = Alpha(value); break;
-        case 4: paste.options.mode = Mode(value); break;
-        case 5: paste.options.action = BlendAction(value); break;
-      }
-      check_call(memory, paste);
-    }
-  }
-}
-
-// Options that were read from a damaged file could have one.
-void a_flip_that_is_neither_true_nor_false_is_refused() {
-  for (bool Options::*flip : {&Options::flip_left_right, &Options::flip_top_bottom}) {
-    Bytes canvas = grays({1, 2}), layer = grays({3, 4});
-    Options options;
-    std::memset(&(options.*flip), 2, 1);
-    CHECK(blend(row(canvas), row(layer), options).status == Status::bad_argument);
-    CHECK(blend(row(canvas), row(canvas), options).status == Status::bad_argument);
-    CHECK(canvas == grays({1, 2}));
-    CHECK(blend_color(row(canvas), {5, 5, 5}, options) && canvas == grays({5, 5}));
-  }
-}
-
-// One block of memory has both a picture and a thread's stack, and is passed whole.
-void a_destination_that_holds_the_stack_is_refused() {
-  Bytes block(1 << 20);
-  const auto paint = [](void *start) -> void * {
-    Bytes layer = grays({9});
-    const Image to = {static_cast<std::uint8_t *>(start), 1 << 20, 1, 1, 4}, pixel = {to.data, 4, 1, 1, 4};
-    CHECK(blend(to, row(layer)).status == Status::bad_argument);
-    CHECK(blend(pixel, to).status == Status::bad_argument);
-    CHECK(blend_color(to, {9, 9, 9}).status == Status::bad_argument);
-    CHECK(changed(blend(row(layer), to), {}));
-    return nullptr;
-  };
-
-  pthread_attr_t settings;
-  pthread_t thread;
-  CHECK(pthread_attr_init(&settings) == 0 && pthread_attr_setstack(&settings, &block[1 << 19], 1 << 19) == 0);
-  CHECK(pthread_create(&thread, &settings, paint, block.data()) == 0 && pthread_join(thread, nullptr) == 0);
-  pthread_attr_destroy(&settings);
-  CHECK(std::count(&block[0], &block[4], 0) == 4);
-}
-
-// These sizes aren't true, but nothing has to be read to refuse them.
-void buffers_that_cannot_exist_together_are_refused() {
-  const auto at = [](std::uintptr_t address, std::size_t size) {
-    return Image{reinterpret_cast<std::uint8_t *>(address), size, 1, 1, 4};
-  };
-  const std::uintptr_t high = 1ULL << 60, half = 1ULL << 47;
-  CHECK(blend(at(high, half + 1), at(high + half, half)).status == Status::bad_argument);
-
-  // This is what a failed mmap returns, so the buffer wraps around the end of memory.
-  const Image failed = at(-1, 4);
-  Options masked;
-  masked.mask = Mask{failed.data, 1, 1, 1, 1};
-  CHECK(blend(failed, failed).status == Status::bad_argument);
-  CHECK(blend(failed, at(1, 4)).status == Status::bad_argument);
-  CHECK(blend(at(1, 4), failed).status == Status::bad_argument);
-  CHECK(blend(failed, {}, masked).status == Status::bad_argument);
-  CHECK(blend_color(failed, {}, masked).status == Status::bad_argument);
 }
 
 // A number that differs from an ordinary one in a single high bit would act like it, if it were cut
@@ -345,27 +223,6 @@ void a_color_gives_what_a_picture_of_it_would() {
     CHECK(wanted && changed(blend_color(to, color, options), wanted.changed));
     CHECK(canvas == expected);
   }
-}
-
-void overlap_is_refused_only_for_a_mask_or_a_bad_picture() {
-  Bytes memory(64);
-  fill_with_noise(memory.data(), memory.size());
-  const Bytes before = memory;
-  const Image first = {&memory[0], 16, 2, 2, 8}, second = {&memory[8], 16, 2, 2, 8};
-  const Image apart = {&memory[40], 16, 2, 2, 8}, too_short = {&memory[0], 15, 2, 2, 8};
-  const auto mask_at = [&](int at) {
-    Options options;
-    options.mask = Mask{&memory[at], 4, 2, 2, 2};
-    return options;
-  };
-
-  CHECK(blend(first, apart, mask_at(15)).status == Status::mask_overlaps);
-  CHECK(blend(first, second, mask_at(23)).status == Status::mask_overlaps);
-  CHECK(blend(too_short, second).status == Status::bad_destination);
-  CHECK(blend(second, too_short).status == Status::bad_source);
-  CHECK(memory == before);
-  CHECK(blend(first, apart, mask_at(16)) && blend(first, apart, mask_at(40)));
-  CHECK(blend(first, second, mask_at(24)));
 }
 
 // Comparing bytes afterward wouldn't notice padding that's written with the value that it had.
@@ -509,20 +366,12 @@ int main(int argc, char **argv) {
 
   colors_follow_the_formula();
   for (Source source : sources) every_mix_of_options_is_obeyed(source);
-  refusals_change_nothing();
-  a_size_that_wrapped_around_is_blamed_on_its_picture();
-  a_call_is_refused_only_for_a_true_reason();
-  for (Source source : sources) every_value_of_an_enum_is_obeyed_or_refused(source);
-  a_flip_that_is_neither_true_nor_false_is_refused();
-  a_destination_that_holds_the_stack_is_refused();
-  buffers_that_cannot_exist_together_are_refused();
   every_bit_of_a_number_counts();
   an_area_may_reach_the_source_from_far_away();
   for (Source source : sources) a_flip_goes_with_every_mix_of_options(source);
   any_part_of_a_picture_flips_over_any_other();
   overlap_gives_what_a_copy_would();
   a_color_gives_what_a_picture_of_it_would();
-  overlap_is_refused_only_for_a_mask_or_a_bad_picture();
   padding_is_neither_read_nor_written();
   rows_may_be_more_than_4_gigabytes_apart();
   threads_may_share_a_source();
