@@ -25,7 +25,7 @@ compile() (
 )
 
 # These run on each version of the vector code.
-tests="example_tests tests refusal_tests jump_tests"
+tests="example_tests random_tests refusal_tests memory_tests thread_tests jump_tests"
 
 compile_tests() (
   for name in $tests; do compile "$1" "tests/$name"; done
