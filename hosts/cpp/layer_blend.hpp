@@ -127,7 +127,10 @@ enum class Status {
   bad_mask,           // The same, of the mask.
   negative_size,      // `area` or `clip` has a negative width or height.
   mask_overlaps,      // The mask's buffer overlaps the destination's, or a source's that does.
-  bad_argument,       // An Order, Alpha, Mode or BlendAction isn't one of those above.
+  // An Order, Alpha, Mode or BlendAction isn't one of those above, or a picture's flip is neither true
+  // nor false. Or the buffers are where none can be: around the call's own stack, overlapping across
+  // 2^48 bytes, or overlapping and wrapped around the end of memory. NOTES.md has the exact rule.
+  bad_argument,
   no_alpha_to_erase,  // The action is `erase`, and the destination is `opaque`.
   // A flip would read and blend the same bytes, through two pictures that don't line up, as with
   // different strides. Two parts of one picture always line up.
@@ -211,54 +214,76 @@ inline Status status_of(layer_blend_Refusal refusal) {
   __builtin_unreachable();
 }
 
+inline Result result_of(const layer_blend_RectOrRefusal &answer) {
+  if (answer.kind != layer_blend_RectOrRefusal_ok) return {status_of(answer.failed), {}};
+  return {Status::ok, {answer.ok.x, answer.ok.y, answer.ok.width, answer.ok.height}};
+}
+
 // The addresses of a buffer. They're numbers, since C++ can't compare pointers into two objects.
 struct Extent {
-  std::uintptr_t start, end;
+  std::uintptr_t start = 0, size = 0;
 
+  std::uintptr_t end() const { return start + size; }
+
+  // No real buffer runs off the end of memory, but one at the -1 that a failed mmap returns does.
+  bool wraps() const { return end() < start; }
+
+  // Returns whether the two share a byte, even if either wraps.
   bool overlaps(const Extent &other) const {
-    return std::max(start, other.start) < std::min(end, other.end);
+    return (other.start - start < size || start - other.start < other.size) && size != 0 && other.size != 0;
+  }
+
+  // Returns the smallest extent that holds both. Neither may wrap.
+  Extent joined(const Extent &other) const {
+    const std::uintptr_t first = std::min(start, other.start);
+    return {first, std::max(end(), other.end()) - first};
   }
 };
 
 template <typename View>
 Extent extent_of(const View &view) {
-  const auto start = reinterpret_cast<std::uintptr_t>(view.data);
-  return {start, start + size_of(view)};
+  return {reinterpret_cast<std::uintptr_t>(view.data), size_of(view)};
 }
 
-// The library's entry points end the process on an argument that they reject, so the next four
-// functions have to find each one first. layer_blend_rt.h has the entry points' tests. Their `try`
-// forms are no way around that, since those keep state for each thread.
+// Every refusal that the header makes for itself is in here. The library makes the rest.
+//
+// The entry points that Stet generates end the program on an argument that they reject, so these
+// checks have to find each one first. Their `try` forms are no way around that, since those keep
+// state for each thread.
+//
+// After a Stet upgrade, compare these checks, and `size_of`, with those that layer_blend_blend,
+// layer_blend_blend_within and layer_blend_blend_color make in the generated layer_blend_rt.h. One
+// that's new there would end the caller's program, and no test here would show it.
+namespace refusals {
+
 inline bool is_known(const ConstImage &image) { return image.order <= Order::abgr && image.alpha <= Alpha::opaque; }
 
-inline bool is_known(const Options &options) {
-  return options.mode <= Mode::subtract && options.action <= BlendAction::behind;
+// This reads the caller's own byte, since a compiler may assume that a copy of a bool is 0 or 1.
+inline bool is_known(const bool &flag) { return reinterpret_cast<const unsigned char &>(flag) <= 1; }
+
+// A color has no `source`, and its flips are ignored.
+inline bool are_known(const Image &destination, const ConstImage *source, const Options &options) {
+  if (!is_known(destination) || options.mode > Mode::subtract || options.action > BlendAction::behind) return false;
+  return !source || (is_known(*source) && is_known(options.flip_left_right) && is_known(options.flip_top_bottom));
 }
 
-// This reads the caller's own bytes, since a compiler may assume that a copy of a bool is 0 or 1.
-inline bool has_known_flips(const Options &options) {
-  const auto byte_of = [](const bool &flag) { return reinterpret_cast<const unsigned char &>(flag); };
-  return byte_of(options.flip_left_right) <= 1 && byte_of(options.flip_top_bottom) <= 1;
-}
-
-// Returns whether the library may edit `memory` while it reads the rest. `job` is a request or a
-// fill. It's on the stack, which the caller may have put inside `memory`.
+// Returns `ok` if the library may be called. It's to edit the bytes in `edited`, while it reads those
+// in `read`, the mask and `job`. That's a request or a fill, and it's on the stack, which the caller
+// may have put inside a buffer.
 template <typename Job>
-bool can_lend(layer_blend_MutableBytes memory, const Job &job, const layer_blend_MaskOrNone &mask,
-              layer_blend_Bytes source = {}) {
-  // Unlike `Extent::overlaps`, this follows a buffer that wraps around the end of memory.
-  const auto is_apart = [&](const void *data, std::size_t size) {
-    const auto ours = reinterpret_cast<std::uintptr_t>(memory.data), theirs = reinterpret_cast<std::uintptr_t>(data);
-    return memory.size == 0 || size == 0 || (theirs - ours >= memory.size && ours - theirs >= size);
-  };
-  return memory.size < size_limit && is_apart(&job, sizeof job) && is_apart(source.data, source.size) &&
-         is_apart(mask.value.bytes.data, mask.value.bytes.size);
+inline Status status_for(const Image &destination, const ConstImage *source, const Options &options,
+                         const Extent &edited, const Extent &read, const Job &job) {
+  if (options.mask) {
+    const Extent mask = extent_of(*options.mask);
+    if (edited.overlaps(mask)) return edited.wraps() || mask.wraps() ? Status::bad_argument : Status::mask_overlaps;
+  }
+
+  const Extent stack = {reinterpret_cast<std::uintptr_t>(&job), sizeof job};
+  const bool can_lend = edited.size < size_limit && !edited.overlaps(read) && !edited.overlaps(stack);
+  return can_lend && are_known(destination, source, options) ? Status::ok : Status::bad_argument;
 }
 
-inline Result result_of(const layer_blend_RectOrRefusal &answer) {
-  if (answer.kind != layer_blend_RectOrRefusal_ok) return {status_of(answer.failed), {}};
-  return {Status::ok, {answer.ok.x, answer.ok.y, answer.ok.width, answer.ok.height}};
-}
+}  // namespace refusals
 
 }  // namespace detail
 
@@ -268,29 +293,23 @@ inline Result result_of(const layer_blend_RectOrRefusal &answer) {
 inline Result blend(const Image &destination, const ConstImage &source,
                     const Options &options = {}) noexcept {
   using namespace detail;
-  layer_blend_Request request = request_for(destination, source, options);
-  const layer_blend_MaskOrNone mask = to_c(options.mask);
 
   // The library can't be lent the same bytes twice, so buffers that overlap are passed as one.
   const Extent to = extent_of(destination), from = extent_of(source);
-  const bool is_shared = to.overlaps(from);
-  const Extent edited = is_shared ? Extent{std::min(to.start, from.start), std::max(to.end, from.end)} : to;
-  if (options.mask && edited.overlaps(extent_of(*options.mask))) return {Status::mask_overlaps, {}};
-  if (!is_known(destination) || !is_known(source) || !is_known(options) || !has_known_flips(options)) {
-    return {Status::bad_argument, {}};
-  }
+  const bool is_shared = to.overlaps(from) && !to.wraps() && !from.wraps();
+  const Extent edited = is_shared ? to.joined(from) : to, read = is_shared ? Extent{} : from;
+  layer_blend_Request request = request_for(destination, source, options);
+  const layer_blend_MaskOrNone mask = to_c(options.mask);
 
-  const layer_blend_MutableBytes memory = {reinterpret_cast<std::uint8_t *>(edited.start), edited.end - edited.start};
-  if (!is_shared) {
-    const layer_blend_Bytes bytes = {source.data, size_of(source)};
-    if (!can_lend(memory, request, mask, bytes)) return {Status::bad_argument, {}};
-    return result_of(layer_blend_blend(memory, bytes, &request, mask));
-  }
+  const Status status = refusals::status_for(destination, &source, options, edited, read, request);
+  if (status != Status::ok) return {status, {}};
+
+  const layer_blend_MutableBytes memory = {reinterpret_cast<std::uint8_t *>(edited.start), edited.size};
+  if (!is_shared) return result_of(layer_blend_blend(memory, {source.data, from.size}, &request, mask));
 
   request.destination.offset = to.start - edited.start;
   request.source.offset = from.start - edited.start;
-  const std::int64_t to_end = to.end - edited.start, from_end = from.end - edited.start;
-  if (!can_lend(memory, request, mask)) return {Status::bad_argument, {}};
+  const std::int64_t to_end = to.end() - edited.start, from_end = from.end() - edited.start;
   return result_of(layer_blend_blend_within(memory, to_end, from_end, &request, mask));
 }
 
@@ -301,14 +320,15 @@ inline Result blend(const Image &destination, const ConstImage &source,
 // This isn't an overload of `blend`, which would break callers that pass `{}` or take its address.
 inline Result blend_color(const Image &destination, const SolidColor &color, const Options &options = {}) noexcept {
   using namespace detail;
-  if (options.mask && extent_of(destination).overlaps(extent_of(*options.mask))) return {Status::mask_overlaps, {}};
-  if (!is_known(destination) || !is_known(options)) return {Status::bad_argument, {}};
 
+  const Extent edited = extent_of(destination);
   const layer_blend_Fill fill = fill_for(destination, color, options);
-  const layer_blend_MutableBytes memory = {destination.data, size_of(destination)};
   const layer_blend_MaskOrNone mask = to_c(options.mask);
-  if (!can_lend(memory, fill, mask)) return {Status::bad_argument, {}};
-  return result_of(layer_blend_blend_color(memory, &fill, mask));
+
+  const Status status = refusals::status_for(destination, nullptr, options, edited, {}, fill);
+  if (status != Status::ok) return {status, {}};
+
+  return result_of(layer_blend_blend_color({destination.data, edited.size}, &fill, mask));
 }
 
 }  // namespace layer_blend
