@@ -2,7 +2,9 @@
 import ./geometry { Layout, Point, Rect }
 import ./pixel { Action, Format, Mode, Recipe }
 import ./plan { Request }
-import ./run { Span, blend_run, blended, is_change, joined, level_of, piece_width, pixel_at }
+import ./run {
+  Span, blend_run, blended, is_change, joined, level_of, mask_part, piece_width, pixel_at,
+}
 
 // The alpha is straight.
 pub data Color { red: u8, green: u8, blue: u8, alpha: u8 }
@@ -91,7 +93,7 @@ pub fn fill_run(
 
     count = min(piece_width, width - x)
     (start, size) = (4 * x, 4 * count)
-    levels: [u8]? = if mask is some(all) { all[x..x + count] } else { none }
+    levels = mask_part(mask, x, count)
     spec before = destination
     prove every i in x..x + count {
       pixel_at(before[start..start + size], 4 * (i - x)) == pixel_at(old destination, 4 * i)

@@ -1,6 +1,8 @@
 // Blends a run whose source is flipped left to right.
 import ./pixel { Recipe }
-import ./run { Span, blend_run, blended, is_change, joined, level_of, piece_width, pixel_at }
+import ./run {
+  Span, blend_run, blended, is_change, joined, level_of, mask_part, piece_width, pixel_at,
+}
 
 // Every pixel of the run `was` has become what it should, under a source that's read from its end.
 pub spec fn is_blended_reversed(
@@ -66,7 +68,7 @@ pub fn blend_run_reversed(
     count = min(piece_width, width - x)
     (start, from, size) = (4 * x, 4 * (width - x - count), 4 * count)
     copy_reversed(edit piece[..size], source[from..from + size])
-    levels: [u8]? = if mask is some(all) { all[x..x + count] } else { none }
+    levels = mask_part(mask, x, count)
     spec before = destination
     prove every i in x..x + count {
       pixel_at(before[start..start + size], 4 * (i - x)) == pixel_at(old destination, 4 * i)

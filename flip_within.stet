@@ -111,7 +111,7 @@ fn blend_piece(
 
   Piece { x, row, width } = piece
   to = plan.destination.at(row) + 4 * x
-  levels: [u8]? = if plan.levels(mask, row) is some(all) { all[x..x + width] } else { none }
+  levels = mask_part(plan.levels(mask, row), x, width)
   span = blend_run(edit memory[to..to + top.size], top, levels, request.recipe, request.opacity)
   proof piece_advances(progress, plan, piece, old memory, memory, top, levels, span, changed)
   grown(changed, span, plan.x + x, plan.y + row)

@@ -11,7 +11,9 @@ import ./rules {
   Offset, Paste, address, agree, column_for, has_pixel, holds, is_fault_of, is_sound,
   is_transparent, is_true_reason, is_unflippable, is_valid, lines_up, reaches, row_for, row_start,
 }
-import ./run { Span, blend_run, blended, is_blended, is_change, level_of, piece_width, pixel_at }
+import ./run {
+  Span, blend_run, blended, is_blended, is_change, level_of, mask_part, piece_width, pixel_at,
+}
 
 part flip_within, proofs/lining_up, proofs/pieces, proofs/rows
 

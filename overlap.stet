@@ -1,7 +1,8 @@
 // Blends a run that may overlap its own source.
 import ./pixel { Recipe }
 import ./run {
-  Span, blend_run, blended, is_blended, is_change, joined, level_of, piece_width, pixel_at,
+  Span, blend_run, blended, is_blended, is_change, joined, level_of, mask_part, piece_width,
+  pixel_at,
 }
 
 // Does what `blend_run` would with a copy of the source. The two runs start at the bytes `to` and
@@ -49,7 +50,7 @@ pub fn blend_run_within(
     x = if to <= from { done } else { width - done - count }
     (start, size) = (to + 4 * x, 4 * count)
     piece[..size].copy_from(memory[from + 4 * x..from + 4 * x + size])
-    levels: [u8]? = if mask is some(all) { all[x..x + count] } else { none }
+    levels = mask_part(mask, x, count)
     spec before = memory
 
     prove every i in x..x + count {

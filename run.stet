@@ -18,6 +18,13 @@ pub fn joined(all: Span?, part: Span?, x: Size) -> Span? {
 // How many pixels are blended at a time, where the source has to be put on the stack.
 pub const piece_width = 256
 
+// Returns the part of a run's mask that's over `count` pixels from `x`, or none if it has no mask.
+pub inline fn mask_part(mask: [u8]?, x: Size, count: Size) -> [u8]? {
+  proved require if mask is some(levels) { x + count <= levels.size }
+
+  (try mask)[x..x + count]
+}
+
 // The pixel whose bytes start at `at`.
 pub spec fn pixel_at(bytes: [u8], at: Int) -> u32 {
   if 0 <= at <= bytes.size - 4 { bytes.load_le32(at) } else { 0 }
