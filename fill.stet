@@ -3,7 +3,8 @@ import ./geometry { Layout, Point, Rect }
 import ./pixel { Action, Format, Mode, Recipe }
 import ./plan { Request }
 import ./run {
-  Span, blend_run, blended, is_change, joined, level_of, mask_part, piece_width, pixel_at,
+  Span, blend_run, blended, is_blended, is_change, joined, level_of, mask_part, piece_width,
+  pixel_at,
 }
 
 // The alpha is straight.
@@ -43,20 +44,6 @@ pub fn Fill.request(self) -> Request {
   }
 }
 
-// Every pixel of the run `was` has become what it should, under the pixel `top`.
-pub spec fn is_filled(
-  now: [u8],
-  was: [u8],
-  top: u32,
-  mask: [u8]?,
-  recipe: Recipe,
-  opacity: u8,
-) -> Bool {
-  every x in 0..now.size / 4 {
-    pixel_at(now, 4 * x) == blended(recipe, top, pixel_at(was, 4 * x), level_of(mask, x), opacity)
-  }
-}
-
 // Does what `blend_run` would if every pixel of the source were `top`. It puts a piece of such a
 // source on the stack, and uses that for each piece of the run.
 pub fn fill_run(
@@ -68,7 +55,7 @@ pub fn fill_run(
 ) -> Span? {
   require destination.size % 4 == 0
   require if mask is some(levels) { 4 * levels.size == destination.size }
-  claim is_filled(destination, old destination, top, mask, recipe, opacity)
+  claim is_blended(destination, old destination, :color(top), mask, recipe, opacity)
   claim is_change(result, destination, old destination, destination.size / 4)
 
   width = destination.size / 4

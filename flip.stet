@@ -1,26 +1,9 @@
 // Blends a run whose source is flipped left to right.
 import ./pixel { Recipe }
 import ./run {
-  Span, blend_run, blended, is_change, joined, level_of, mask_part, piece_width, pixel_at,
+  Span, blend_run, blended, from_end, is_blended, is_change, joined, level_of, mask_part,
+  piece_width, pixel_at,
 }
-
-// Every pixel of the run `was` has become what it should, under a source that's read from its end.
-pub spec fn is_blended_reversed(
-  now: [u8],
-  was: [u8],
-  source: [u8],
-  mask: [u8]?,
-  recipe: Recipe,
-  opacity: u8,
-) -> Bool {
-  every x in 0..now.size / 4 {
-    pixel_at(now, 4 * x)
-      == blended(recipe, from_end(source, x), pixel_at(was, 4 * x), level_of(mask, x), opacity)
-  }
-}
-
-// Pixel `x` of a run, counted from its last.
-pub spec fn from_end(run: [u8], x: Int) -> u32 { pixel_at(run, run.size - 4 - 4 * x) }
 
 // Copies a run's pixels in the opposite order. Each keeps the order of its own bytes.
 pub simd fn copy_reversed(edit to: [u8], from: [u8]) {
@@ -42,7 +25,7 @@ pub fn blend_run_reversed(
 ) -> Span? {
   require source.size == destination.size, destination.size % 4 == 0
   require if mask is some(levels) { 4 * levels.size == destination.size }
-  claim is_blended_reversed(destination, old destination, source, mask, recipe, opacity)
+  claim is_blended(destination, old destination, :reversed(source), mask, recipe, opacity)
   claim is_change(result, destination, old destination, destination.size / 4)
 
   width = destination.size / 4

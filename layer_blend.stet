@@ -1,7 +1,7 @@
 // Blends one rectangle of pixels onto another, in place.
 import ./colors { erases_opaque, is_harmless, keeps_format }
-import ./fill { Fill, fill_run, is_filled }
-import ./flip { blend_run_reversed, copy_reversed, from_end, is_blended_reversed }
+import ./fill { Fill, fill_run }
+import ./flip { blend_run_reversed, copy_reversed }
 import ./geometry { Flip, Layout, Point, Rect }
 import ./overlap { blend_run_within }
 import ./pairing { Axis, is_past, pair_lines_up, rows_line_up, rows_overlap, shift_of }
@@ -12,7 +12,8 @@ import ./rules {
   is_transparent, is_true_reason, is_unflippable, is_valid, lines_up, reaches, row_for, row_start,
 }
 import ./run {
-  Span, blend_run, blended, is_blended, is_change, level_of, mask_part, piece_width, pixel_at,
+  Source, Span, blend_run, blended, is_blended, is_change, level_of, mask_part, piece_width,
+  pixel_at,
 }
 
 part flip_within, proofs/lining_up, proofs/pieces, proofs/rows
@@ -104,7 +105,8 @@ inline fn blend_rows(
       blend_run(edit destination[to..to + size], run, levels, recipe, opacity)
     }
 
-    proof advances(paste, plan, done, row, was, destination, levels, span, changed)
+    spec top: Source = if plan.flip.left_right { :reversed(run) } else { :forward(run) }
+    proof advances(paste, plan, done, row, was, destination, top, levels, span, changed)
     changed = grown(changed, span, plan.x, plan.y + row)
     spec done = done.with_item_at(row, true)
   }
@@ -175,7 +177,8 @@ export fn blend_within(
     levels = plan.levels(mask, row)
     span =
       blend_run_within(edit memory, to, from, plan.width, levels, request.recipe, request.opacity)
-    proof advances(paste, plan, done, row, was, memory, levels, span, changed)
+    spec top: Source = :forward(was[from..from + 4 * plan.width])
+    proof advances(paste, plan, done, row, was, memory, top, levels, span, changed)
     changed = grown(changed, span, plan.x, plan.y + row)
     spec done = done.with_item_at(row, true)
   }
@@ -192,7 +195,8 @@ export fn blend_within(
     levels = plan.levels(mask, row)
     span =
       blend_run_within(edit memory, to, from, plan.width, levels, request.recipe, request.opacity)
-    proof advances(paste, plan, done, row, was, memory, levels, span, changed)
+    spec top: Source = :forward(was[from..from + 4 * plan.width])
+    proof advances(paste, plan, done, row, was, memory, top, levels, span, changed)
     changed = grown(changed, span, plan.x, plan.y + row)
     spec done = done.with_item_at(row, true)
   }
@@ -241,7 +245,7 @@ export fn blend_color(edit destination: [u8], fill: Fill, mask: Mask?) -> Rect f
     to = plan.destination.at(row)
     levels = plan.levels(mask, row)
     span = fill_run(edit destination[to..to + size], top, levels, request.recipe, request.opacity)
-    proof advances(paste, plan, done, row, was, destination, levels, span, changed)
+    proof advances(paste, plan, done, row, was, destination, :color(top), levels, span, changed)
     changed = grown(changed, span, plan.x, plan.y + row)
     spec done = done.with_item_at(row, true)
   }

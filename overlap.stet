@@ -22,7 +22,7 @@ pub fn blend_run_within(
   spec end = to + 4 * width
   spec was = (old memory)[to..end]
   spec source = (old memory)[from..from + 4 * width]
-  claim is_blended(memory[to..end], was, source, mask, recipe, opacity)
+  claim is_blended(memory[to..end], was, :forward(source), mask, recipe, opacity)
   claim is_change(result, memory[to..end], was, width)
   claim every i in 0..memory.size { to <= i < end or memory[i] == (old memory)[i] }
 

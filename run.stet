@@ -5,6 +5,12 @@ import ./pixel { Level, Levels, Recipe, Words, coverage_of, lanes }
 // The pixels of a run from `start` up to, but not including, `end`.
 pub data Span { start: Size, end: Size }
 
+// Where a run's top pixels come from.
+pub type Source =
+  | forward([u8])   // A run of the same size.
+  | reversed([u8])  // The same, read from its last pixel to its first.
+  | color(u32)      // One pixel, over and over.
+
 // Returns the smallest span that holds `all`, and `part` counted from pixel `x`.
 pub fn joined(all: Span?, part: Span?, x: Size) -> Span? {
   proved require if part is some(span) { span.start < span.end <= (1 << 56) - x }
@@ -30,6 +36,18 @@ pub spec fn pixel_at(bytes: [u8], at: Int) -> u32 {
   if 0 <= at <= bytes.size - 4 { bytes.load_le32(at) } else { 0 }
 }
 
+// Pixel `x` of a run, counted from its last.
+pub spec fn from_end(run: [u8], x: Int) -> u32 { pixel_at(run, run.size - 4 - 4 * x) }
+
+// The pixel that lands on pixel `x` of a run.
+pub spec fn Source.pixel(self, x: Int) -> u32 {
+  match self {
+    :forward(run) => pixel_at(run, 4 * x)
+    :reversed(run) => from_end(run, x)
+    :color(pixel) => pixel
+  }
+}
+
 // The mask's level for pixel `x` of a run.
 pub spec fn level_of(mask: [u8]?, x: Int) -> u8 {
   if mask is some(levels) and 0 <= x < levels.size { levels[x] } else { 255 }
@@ -48,14 +66,14 @@ pub spec fn blended(recipe: Recipe, top: u32, bottom: u32, level: u8, opacity: u
 pub spec fn is_blended(
   now: [u8],
   was: [u8],
-  source: [u8],
+  source: Source,
   mask: [u8]?,
   recipe: Recipe,
   opacity: u8,
 ) -> Bool {
   every x in 0..now.size / 4 {
     pixel_at(now, 4 * x)
-      == blended(recipe, pixel_at(source, 4 * x), pixel_at(was, 4 * x), level_of(mask, x), opacity)
+      == blended(recipe, source.pixel(x), pixel_at(was, 4 * x), level_of(mask, x), opacity)
   }
 }
 
@@ -82,7 +100,7 @@ pub fn blend_run(
 ) -> Span? {
   require source.size == destination.size
   require if mask is some(levels) { 4 * levels.size == destination.size }
-  claim is_blended(destination, old destination, source, mask, recipe, opacity)
+  claim is_blended(destination, old destination, :forward(source), mask, recipe, opacity)
   claim is_change(result, destination, old destination, destination.size / 4)
 
   changed = blend_blocks(edit destination, source, mask, recipe, opacity)

@@ -172,7 +172,7 @@ proof fn piece_advances(
   require is_blended(
     now[to..end],
     was[to..end],
-    top,
+    :forward(top),
     levels,
     paste.request.recipe,
     paste.request.opacity,

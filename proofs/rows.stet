@@ -119,50 +119,27 @@ proof fn advances(
   row: Size,
   was: [u8],
   now: [u8],
+  source: Source,
   levels: [u8]?,
   span: Span?,
   rect: Rect,
 ) {
   spec to = plan.destination.position(row)
-  spec from = plan.source.position(mirrored(row, plan.height, plan.flip.top_bottom))
   spec size = 4 * plan.width
   spec y = plan.y + row
 
   require is_under_way(paste, plan, done, was, rect), row < done.size, not done[row]
-  require now.size == was.size,
-    0 <= to <= now.size - size,
-    0 <= from <= paste.source.size - size,
-    y <= 1 << 56
+  require now.size == was.size, 0 <= to <= now.size - size, y <= 1 << 56
   require every x in 0..plan.width { level_of(levels, x) == paste.level(plan.x + x, y) }
-  require if paste.color is some(color) {
-    is_filled(
-      now[to..to + size],
-      was[to..to + size],
-      color,
-      levels,
-      paste.request.recipe,
-      paste.request.opacity,
-    )
-  } else if plan.flip.left_right {
-    is_blended_reversed(
-      now[to..to + size],
-      was[to..to + size],
-      paste.source[from..from + size],
-      levels,
-      paste.request.recipe,
-      paste.request.opacity,
-    )
-  } else {
-    is_blended(
-      now[to..to + size],
-      was[to..to + size],
-      paste.source[from..from + size],
-      levels,
-      paste.request.recipe,
-      paste.request.opacity,
-    )
-  }
-
+  require every x in 0..plan.width { source.pixel(x) == paste.top(plan.x + x, y) }
+  require is_blended(
+    now[to..to + size],
+    was[to..to + size],
+    source,
+    levels,
+    paste.request.recipe,
+    paste.request.opacity,
+  )
   require is_change(span, now[to..to + size], was[to..to + size], plan.width)
   require every i in 0..now.size { to <= i < to + size or now[i] == was[i] }
 
@@ -174,17 +151,7 @@ proof fn advances(
       and pixel_at(now[to..to + size], 4 * (x - plan.x)) == paste.pixel(now, x, y)
   }
 
-  spec run = paste.source[from..from + size]
-  prove every x in plan.x..plan.x + plan.width {
-    paste.top(x, y)
-      == (paste.color
-        else if plan.flip.left_right {
-          from_end(run, x - plan.x)
-        } else {
-          pixel_at(run, 4 * (x - plan.x))
-        })
-  }
-
+  prove every x in plan.x..plan.x + plan.width { paste.top(x, y) == source.pixel(x - plan.x) }
   prove is_row_done(paste, plan, row, now, larger)
 
   prove every r in 0..done.size {
