@@ -2,10 +2,6 @@
 import ./geometry { Layout, Point, Rect }
 import ./pixel { Action, Format, Mode, Recipe }
 import ./plan { Request }
-import ./run {
-  Span, blend_run, blended, is_blended, is_change, joined, level_of, mask_part, piece_width,
-  pixel_at,
-}
 
 // The alpha is straight.
 pub data Color { red: u8, green: u8, blue: u8, alpha: u8 }
@@ -42,57 +38,4 @@ pub fn Fill.request(self) -> Request {
     recipe: Recipe { source, destination: @format, mode: @mode, action: @action },
     opacity: @opacity,
   }
-}
-
-// Does what `blend_run` would if every pixel of the source were `top`. It puts a piece of such a
-// source on the stack, and uses that for each piece of the run.
-pub fn fill_run(
-  edit destination: [u8],
-  top: u32,
-  mask: [u8]?,
-  recipe: Recipe,
-  opacity: u8,
-) -> Span? {
-  require destination.size % 4 == 0
-  require if mask is some(levels) { 4 * levels.size == destination.size }
-  claim is_blended(destination, old destination, :color(top), mask, recipe, opacity)
-  claim is_change(result, destination, old destination, destination.size / 4)
-
-  width = destination.size / 4
-  var piece = [u8(0); 4 * piece_width], x: Size = 0, changed: Span? = none
-  for i in 0..min(piece_width, width) {
-    invariant every j in 0..i { pixel_at(piece, 4 * j) == top }
-
-    piece.store_le32(4 * i, top)
-  }
-
-  while x < width {
-    // The pixels before `x` are blended, and the span fits them.
-    invariant every i in 0..x {
-      pixel_at(destination, 4 * i)
-        == blended(recipe, top, pixel_at(old destination, 4 * i), level_of(mask, i), opacity)
-    }
-
-    invariant is_change(changed, destination, old destination, x)
-
-    // The rest are untouched.
-    invariant every i in 4 * x..destination.size { destination[i] == (old destination)[i] }
-
-    count = min(piece_width, width - x)
-    (start, size) = (4 * x, 4 * count)
-    levels = mask_part(mask, x, count)
-    spec before = destination
-    prove every i in x..x + count {
-      pixel_at(before[start..start + size], 4 * (i - x)) == pixel_at(old destination, 4 * i)
-        and pixel_at(piece[..size], 4 * (i - x)) == top
-    }
-
-    span = blend_run(edit destination[start..start + size], piece[..size], levels, recipe, opacity)
-    prove every i in 0..x { pixel_at(destination, 4 * i) == pixel_at(before, 4 * i) }
-
-    changed = joined(changed, span, x)
-    x += count
-  }
-
-  changed
 }

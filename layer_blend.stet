@@ -1,7 +1,6 @@
 // Blends one rectangle of pixels onto another, in place.
 import ./colors { erases_opaque, is_harmless, keeps_format }
-import ./fill { Fill, fill_run }
-import ./flip { blend_run_reversed, copy_reversed }
+import ./fill { Fill }
 import ./geometry { Flip, Layout, Point, Rect }
 import ./overlap { blend_run_within }
 import ./pairing { Axis, is_past, pair_lines_up, rows_line_up, rows_overlap, shift_of }
@@ -15,6 +14,7 @@ import ./run {
   Source, Span, blend_run, blended, is_blended, is_change, level_of, mask_part, piece_width,
   pixel_at,
 }
+import ./staged { blend_staged, copy_reversed }
 
 part flip_within, proofs/lining_up, proofs/pieces, proofs/rows
 
@@ -100,7 +100,7 @@ inline fn blend_rows(
     (to, from) = (plan.destination.at(row), plan.source.at(plan.source_row(row)))
     (run, levels) = (source[from..from + size], plan.levels(mask, row))
     span = if plan.flip.left_right {
-      blend_run_reversed(edit destination[to..to + size], run, levels, recipe, opacity)
+      blend_staged(edit destination[to..to + size], :reversed(run), levels, recipe, opacity)
     } else {
       blend_run(edit destination[to..to + size], run, levels, recipe, opacity)
     }
@@ -244,7 +244,13 @@ export fn blend_color(edit destination: [u8], fill: Fill, mask: Mask?) -> Rect f
     spec was = destination
     to = plan.destination.at(row)
     levels = plan.levels(mask, row)
-    span = fill_run(edit destination[to..to + size], top, levels, request.recipe, request.opacity)
+    span = blend_staged(
+      edit destination[to..to + size],
+      :color(top),
+      levels,
+      request.recipe,
+      request.opacity,
+    )
     proof advances(paste, plan, done, row, was, destination, :color(top), levels, span, changed)
     changed = grown(changed, span, plan.x, plan.y + row)
     spec done = done.with_item_at(row, true)
