@@ -1,9 +1,6 @@
 // Blends a flipped picture that may overlap its own source, in the order that pairing.stet gives.
 part of layer_blend
 
-// Some pixels that are side by side, counted from the plan's corner.
-data Piece { x: Size, row: Size, width: Size }
-
 // Returns the smallest rectangle that holds every pixel that it changed.
 fn flip_within(edit memory: [u8], plan: Plan, shift: Point, request: Request, mask: Mask?) -> Rect {
   spec paste = Paste { before: old memory, source: old memory, request, mask }
@@ -73,7 +70,7 @@ fn flip_within(edit memory: [u8], plan: Plan, shift: Point, request: Request, ma
     }
   }
 
-  proof pieces_finish(progress, plan, memory, changed)
+  proof finishes(progress, plan, memory, changed)
   changed
 }
 
@@ -106,13 +103,14 @@ fn blend_piece(
 ) -> Rect {
   proved require progress.paste.request == request, identical(progress.paste.mask, mask)
   proved require progress.shows(plan, memory, changed), progress.lacks(plan, piece)
-  proved require is_source_of(top, progress.paste, plan, piece)
+  proved require top.size == 4 * piece.width,
+    is_source_of(:forward(top), progress.paste, plan, piece)
   claim progress.plus(piece).shows(plan, memory, result)
 
   Piece { x, row, width } = piece
   to = plan.destination.at(row) + 4 * x
   levels = mask_part(plan.levels(mask, row), x, width)
   span = blend_run(edit memory[to..to + top.size], top, levels, request.recipe, request.opacity)
-  proof piece_advances(progress, plan, piece, old memory, memory, top, levels, span, changed)
+  proof advances(progress, plan, piece, old memory, memory, :forward(top), levels, span, changed)
   grown(changed, span, plan.x + x, plan.y + row)
 }

@@ -16,11 +16,14 @@ import ./run {
 }
 import ./staged { blend_staged, copy_reversed }
 
-part flip_within, proofs/lining_up, proofs/pieces, proofs/rows
+part flip_within, proofs/lining_up, proofs/pieces, proofs/progress, proofs/rows
 
 must not panic
 
 const nothing = Rect { x: 0, y: 0, width: 0, height: 0 }
+
+// Some pixels that are side by side, counted from the plan's corner.
+data Piece { x: Size, row: Size, width: Size }
 
 // Returns the smallest rectangle that holds `rect` and a span of row `y`, counted from column `x`.
 fn grown(rect: Rect, span: Span?, x: Size, y: Size) -> Rect {
@@ -88,15 +91,15 @@ inline fn blend_rows(
   Request { recipe, opacity, .. } = request
   size = 4 * plan.width
   var changed = nothing
-  spec var done = range_list(0, plan.height).map(_ => false)
+  spec var progress = Progress { paste, pieces: [] }
   for row in 0..plan.height {
     // `changed` fits the rows that are done.
-    invariant is_under_way(paste, plan, done, destination, changed)
+    invariant identical(progress.paste, paste) and progress.shows(plan, destination, changed)
 
     // Those are the rows above this one.
-    invariant done.size == plan.height and every r in 0..plan.height { done[r] == (r < row) }
+    invariant progress.has_rows_above(plan, row)
 
-    spec was = destination
+    spec (piece, was) = (whole_row(plan, row), destination)
     (to, from) = (plan.destination.at(row), plan.source.at(plan.source_row(row)))
     (run, levels) = (source[from..from + size], plan.levels(mask, row))
     span = if plan.flip.left_right {
@@ -106,12 +109,12 @@ inline fn blend_rows(
     }
 
     spec top: Source = if plan.flip.left_right { :reversed(run) } else { :forward(run) }
-    proof advances(paste, plan, done, row, was, destination, top, levels, span, changed)
+    proof advances(progress, plan, piece, was, destination, top, levels, span, changed)
     changed = grown(changed, span, plan.x, plan.y + row)
-    spec done = done.with_item_at(row, true)
+    spec progress = progress.plus(piece)
   }
 
-  proof finishes(paste, plan, done, destination, changed)
+  proof finishes(progress, plan, destination, changed)
   changed
 }
 
@@ -163,45 +166,45 @@ export fn blend_within(
   // last to first. If the strides differ there may be some of each. Neither kind can then land on
   // the other's source, since both pictures have their rows in the same order.
   var changed = nothing
-  spec var done = range_list(0, plan.height).map(_ => false)
-  proof begins(paste, plan, done, destination_end, source_end)
+  spec var progress = Progress { paste, pieces: [] }
+  proof begins(paste, plan, destination_end, source_end)
   for row in 0..plan.height {
     // So far, only the rows above this one that move back are done.
-    invariant done.size == plan.height
-      and every r in 0..plan.height { done[r] == (r < row and moves_back(plan, r)) }
+    invariant identical(progress.paste, paste) and progress.shows(plan, memory, changed)
+    invariant progress.has_moved(plan, row, plan.height)
 
     (to, from) = (plan.destination.at(row), plan.source.at(row))
     if to > from { continue }
     spec was = memory
-    proof source_is_intact(paste, plan, done, row, was, changed)
+    proof source_is_intact(progress, plan, row, was, changed)
     levels = plan.levels(mask, row)
     span =
       blend_run_within(edit memory, to, from, plan.width, levels, request.recipe, request.opacity)
     spec top: Source = :forward(was[from..from + 4 * plan.width])
-    proof advances(paste, plan, done, row, was, memory, top, levels, span, changed)
+    proof advances(progress, plan, whole_row(plan, row), was, memory, top, levels, span, changed)
     changed = grown(changed, span, plan.x, plan.y + row)
-    spec done = done.with_item_at(row, true)
+    spec progress = progress.plus(whole_row(plan, row))
   }
 
   for row in reverse 0..plan.height {
     // Now all of those are, and so are the rows below this one.
-    invariant done.size == plan.height
-      and every r in 0..plan.height { done[r] == (r >= row or moves_back(plan, r)) }
+    invariant identical(progress.paste, paste) and progress.shows(plan, memory, changed)
+    invariant progress.has_moved(plan, plan.height, row)
 
     (to, from) = (plan.destination.at(row), plan.source.at(row))
     if to <= from { continue }
     spec was = memory
-    proof source_is_intact(paste, plan, done, row, was, changed)
+    proof source_is_intact(progress, plan, row, was, changed)
     levels = plan.levels(mask, row)
     span =
       blend_run_within(edit memory, to, from, plan.width, levels, request.recipe, request.opacity)
     spec top: Source = :forward(was[from..from + 4 * plan.width])
-    proof advances(paste, plan, done, row, was, memory, top, levels, span, changed)
+    proof advances(progress, plan, whole_row(plan, row), was, memory, top, levels, span, changed)
     changed = grown(changed, span, plan.x, plan.y + row)
-    spec done = done.with_item_at(row, true)
+    spec progress = progress.plus(whole_row(plan, row))
   }
 
-  proof finishes(paste, plan, done, memory, changed)
+  proof finishes(progress, plan, memory, changed)
   changed
 }
 
@@ -232,30 +235,25 @@ export fn blend_color(edit destination: [u8], fill: Fill, mask: Mask?) -> Rect f
   (request, top) = (fill.request(), fill.color.pixel())
   plan = request.plan(destination.size, destination.size, mask) else return nothing
 
+  Request { recipe, opacity, .. } = request
   size = 4 * plan.width
   var changed = nothing
-  spec var done = range_list(0, plan.height).map(_ => false)
-  proof begins(paste, plan, done, destination.size, destination.size)
+  spec var progress = Progress { paste, pieces: [] }
+  proof begins(paste, plan, destination.size, destination.size)
   for row in 0..plan.height {
     // `changed` fits the rows that are done, which are those above this one.
-    invariant is_under_way(paste, plan, done, destination, changed)
-    invariant done.size == plan.height and every r in 0..plan.height { done[r] == (r < row) }
+    invariant identical(progress.paste, paste) and progress.shows(plan, destination, changed)
+    invariant progress.has_rows_above(plan, row)
 
-    spec was = destination
+    spec (piece, was) = (whole_row(plan, row), destination)
     to = plan.destination.at(row)
     levels = plan.levels(mask, row)
-    span = blend_staged(
-      edit destination[to..to + size],
-      :color(top),
-      levels,
-      request.recipe,
-      request.opacity,
-    )
-    proof advances(paste, plan, done, row, was, destination, :color(top), levels, span, changed)
+    span = blend_staged(edit destination[to..to + size], :color(top), levels, recipe, opacity)
+    proof advances(progress, plan, piece, was, destination, :color(top), levels, span, changed)
     changed = grown(changed, span, plan.x, plan.y + row)
-    spec done = done.with_item_at(row, true)
+    spec progress = progress.plus(piece)
   }
 
-  proof finishes(paste, plan, done, destination, changed)
+  proof finishes(progress, plan, destination, changed)
   changed
 }
