@@ -16,7 +16,7 @@ import ./run {
 }
 import ./staged { blend_staged, copy_reversed }
 
-part flip_within, proofs/lining_up, proofs/pieces, proofs/progress, proofs/rows
+part flip_within, scroll_within, proofs/lining_up, proofs/pieces, proofs/progress, proofs/rows
 
 must not panic
 
@@ -156,56 +156,11 @@ export fn blend_within(
   if not 0 <= destination_end <= memory.size { fail :bad_destination }
   if not 0 <= source_end <= memory.size { fail :bad_source }
   plan = request.plan(destination_end, source_end, mask) else return nothing
-  if plan.flip.is_any() {
-    proof rows_decide(paste, plan)
-    shift = shift_of(plan) else fail :unflippable_overlap
-    return flip_within(edit memory, plan, shift, request, mask)
-  }
+  if not plan.flip.is_any() { return scroll_within(edit memory, plan, request, mask) }
 
-  // As in memmove, the rows that move toward the start of memory go first to last, and the rest go
-  // last to first. If the strides differ there may be some of each. Neither kind can then land on
-  // the other's source, since both pictures have their rows in the same order.
-  var changed = nothing
-  spec var progress = Progress { paste, pieces: [] }
-  proof begins(paste, plan, destination_end, source_end)
-  for row in 0..plan.height {
-    // So far, only the rows above this one that move back are done.
-    invariant identical(progress.paste, paste) and progress.shows(plan, memory, changed)
-    invariant progress.has_moved(plan, row, plan.height)
-
-    (to, from) = (plan.destination.at(row), plan.source.at(row))
-    if to > from { continue }
-    spec was = memory
-    proof source_is_intact(progress, plan, row, was, changed)
-    levels = plan.levels(mask, row)
-    span =
-      blend_run_within(edit memory, to, from, plan.width, levels, request.recipe, request.opacity)
-    spec top: Source = :forward(was[from..from + 4 * plan.width])
-    proof advances(progress, plan, whole_row(plan, row), was, memory, top, levels, span, changed)
-    changed = grown(changed, span, plan.x, plan.y + row)
-    spec progress = progress.plus(whole_row(plan, row))
-  }
-
-  for row in reverse 0..plan.height {
-    // Now all of those are, and so are the rows below this one.
-    invariant identical(progress.paste, paste) and progress.shows(plan, memory, changed)
-    invariant progress.has_moved(plan, plan.height, row)
-
-    (to, from) = (plan.destination.at(row), plan.source.at(row))
-    if to <= from { continue }
-    spec was = memory
-    proof source_is_intact(progress, plan, row, was, changed)
-    levels = plan.levels(mask, row)
-    span =
-      blend_run_within(edit memory, to, from, plan.width, levels, request.recipe, request.opacity)
-    spec top: Source = :forward(was[from..from + 4 * plan.width])
-    proof advances(progress, plan, whole_row(plan, row), was, memory, top, levels, span, changed)
-    changed = grown(changed, span, plan.x, plan.y + row)
-    spec progress = progress.plus(whole_row(plan, row))
-  }
-
-  proof finishes(progress, plan, memory, changed)
-  changed
+  proof rows_decide(paste, plan)
+  shift = shift_of(plan) else fail :unflippable_overlap
+  flip_within(edit memory, plan, shift, request, mask)
 }
 
 // Does what `blend` would do with a large enough straight picture of one color.

@@ -1,4 +1,4 @@
-// Why no row of an unflipped picture lands on a later one's source, in `blend_within`'s order.
+// Why no row of an unflipped picture lands on a later one's source, in `scroll_within`'s order.
 part of layer_blend
 
 spec fn moves_back(plan: Plan, row: Int) -> Bool {
