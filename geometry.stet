@@ -1,5 +1,9 @@
 // Rectangles, and where their pixels lie in a buffer.
 
+// The most that a Size can be. A proof shows that a position fits in one by comparing it with this.
+// Writing `Size.largest()` here adds up to 1% to the instructions that some calls take.
+pub const largest_size = 1 << 56
+
 pub data Point { x: Int, y: Int }
 
 // The pixels from (x, y) up to, but not including, (x + width, y + height). y grows downward.

@@ -1,7 +1,7 @@
 // Blends one rectangle of pixels onto another, in place.
 import ./colors { erases_opaque, is_harmless, keeps_format }
 import ./fill { Fill }
-import ./geometry { Flip, Layout, Point, Rect }
+import ./geometry { Flip, Layout, Point, Rect, largest_size }
 import ./overlap { blend_run_within }
 import ./pairing { Axis, is_past, pair_lines_up, rows_line_up, rows_overlap, shift_of }
 import ./pixel { blend_follows_formula, blend_is_harmless, blend_keeps_format, coverage_of }
@@ -27,8 +27,8 @@ data Piece { x: Size, row: Size, width: Size }
 
 // Returns the smallest rectangle that holds `rect` and a span of row `y`, counted from column `x`.
 fn grown(rect: Rect, span: Span?, x: Size, y: Size) -> Rect {
-  proved require 0 <= rect.x <= rect.x + rect.width <= 1 << 56,
-    0 <= rect.y <= rect.y + rect.height <= 1 << 56
+  proved require 0 <= rect.x <= rect.x + rect.width <= largest_size,
+    0 <= rect.y <= rect.y + rect.height <= largest_size
 
   Span { start, end } = span else return rect
   if rect.width == 0 {

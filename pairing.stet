@@ -3,7 +3,7 @@
 // Memmove's order isn't enough, since a flip makes two pixels land on each other's source. Those
 // two are mates, and both of their sources are read before either is blended. Along an axis that
 // isn't flipped, the pairs still go in memmove's order.
-import ./geometry { Point }
+import ./geometry { Point, largest_size }
 import ./plan { Plan, Rows, mirrored }
 import ./rules { Offset }
 import ./run { piece_width }
@@ -28,7 +28,7 @@ pub spec fn rows_line_up(plan: Plan, x: Int, y: Int) -> Bool {
 
 spec fn are_in_order(rows: Rows, plan: Plan) -> Bool {
   every a in 0..plan.height {
-    0 <= rows.position(a) <= 1 << 56
+    0 <= rows.position(a) <= largest_size
       and every b in a + 1..plan.height { rows.position(a) + 4 * plan.width <= rows.position(b) }
   }
 }

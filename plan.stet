@@ -1,5 +1,5 @@
 // Checks a caller's request and clips it, before any pixel is touched.
-import ./geometry { Flip, Layout, Point, Rect }
+import ./geometry { Flip, Layout, Point, Rect, largest_size }
 import ./pixel { Recipe }
 import ./rules {
   address, column_for, is_sound, is_true_reason, is_valid, reaches, row_for, row_start,
@@ -42,7 +42,7 @@ pub spec fn Rows.position(self, row: Int) -> Int {
 }
 
 pub inline fn Rows.at(self, row: Size) -> Size {
-  proved require 0 <= @position(row) <= 1 << 56
+  proved require 0 <= @position(row) <= largest_size
   claim result == @position(row)
 
   @start + row * @stride
@@ -109,8 +109,8 @@ pub spec fn Plan.is_for(
 
   @width > 0
     and @height > 0
-    and @x + @width <= destination.width <= 1 << 56
-    and @y + @height <= destination.height <= 1 << 56
+    and @x + @width <= destination.width <= largest_size
+    and @y + @height <= destination.height <= largest_size
     and @destination.lie_at(destination, 4, @x, @y, @width, @height, destination_size)
     and @source.lie_at(source, 4, from_x, from_y, @width, @height, source_size)
     and @flip == flip
@@ -131,7 +131,7 @@ pub inline fn Plan.levels(self, mask: Mask?, row: Size) -> [u8]? {
 }
 
 inline fn rows_from(layout: Layout, pixel_size: u8, x: Int, y: Int) -> Rows {
-  proved require is_sound(layout, pixel_size, 1 << 56), pixel_size > 0
+  proved require is_sound(layout, pixel_size, largest_size), pixel_size > 0
   proved require 0 <= x < layout.width, 0 <= y < layout.height
   claim result.stride == layout.stride
   claim result.start == layout.offset + y * layout.stride + x * pixel_size

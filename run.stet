@@ -1,5 +1,6 @@
 // Blends a run, which is some pixels that are side by side in one row.
 import masks
+import ./geometry { largest_size }
 import ./pixel { Level, Levels, Recipe, Words, coverage_of, lanes }
 
 // The pixels of a run from `start` up to, but not including, `end`.
@@ -13,7 +14,7 @@ pub type Source =
 
 // Returns the smallest span that holds `all`, and `part` counted from pixel `x`.
 pub fn joined(all: Span?, part: Span?, x: Size) -> Span? {
-  proved require if part is some(span) { span.start < span.end <= (1 << 56) - x }
+  proved require if part is some(span) { span.start < span.end <= largest_size - x }
 
   Span { start, end } = part else return all
   moved = Span { start: x + start, end: x + end }

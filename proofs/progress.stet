@@ -158,7 +158,11 @@ proof fn advances(
   require progress.shows(plan, was, rect),
     progress.lacks(plan, piece),
     is_source_of(top, paste, plan, piece)
-  require now.size == was.size, 0 <= to, end <= now.size, left + piece.width <= 1 << 56, y < 1 << 56
+  require now.size == was.size,
+    0 <= to,
+    end <= now.size,
+    left + piece.width <= largest_size,
+    y < largest_size
   require every i in 0..piece.width { level_of(levels, i) == paste.level(left + i, y) }
   require is_blended(
     now[to..end],
