@@ -36,7 +36,7 @@ pub inline fn Recipe.blend_block(self, top: Words, bottom: Words, coverage: Leve
 
   var out = [u32(0); lanes]
   for k in 0..lanes {
-    alpha = (@weight(top[k], bottom[k], coverage[k]) + 32_512) / 65_025
+    alpha = rounded_level(@weight(top[k], bottom[k], coverage[k]))
     pixel = @destination.pack(colors[0][k], colors[1][k], colors[2][k], alpha, bottom[k])
     shown = min(@source.alpha_of(top[k]), coverage[k])
     unseen = if shown > 0 { @vanished(bottom[k]) } else { bottom[k] }
@@ -136,7 +136,7 @@ inline fn Recipe.fully_over(self, top: u32, bottom: u32, from: Shift, to: Shift)
 
 // Divides a number of up to 255² by 255, to the nearest whole number.
 inline fn over_255(n: u32) -> u32 {
-  claim if n <= 65_025 { result == (n + 127) / 255 }
+  claim if n <= full_squared { result == (n + 127) / 255 }
 
   (n +% 128 +% ((n +% 128) >> 8)) >> 8
 }
@@ -164,7 +164,7 @@ inline fn Recipe.over(self, top: u32, bottom: u32, coverage: Level, from: Shift,
   proof flat_normal(self, top, bottom, coverage, from, to)
   ink = @source.ink_of(top, from)
   under = min(level_at(bottom, to), @destination.alpha_of(bottom))
-  (ink.amount * coverage + under * (65_025 - ink.alpha * coverage) + 32_512) / 65_025
+  rounded_level(ink.amount * coverage + under * (full_squared - ink.alpha * coverage))
 }
 
 // Any action and mode, onto any pixels.
@@ -203,9 +203,9 @@ inline fn Recipe.mixed_colors(
     for k in 0..lanes {
       invariant every j in 0..k { @has_colors(colors, top, bottom, coverage, j) }
 
-      colors[0][k] = (amounts[0][k] +% 8_290_687) / 16_581_375
-      colors[1][k] = (amounts[1][k] +% 8_290_687) / 16_581_375
-      colors[2][k] = (amounts[2][k] +% 8_290_687) / 16_581_375
+      colors[0][k] = rounded_amount(amounts[0][k])
+      colors[1][k] = rounded_amount(amounts[1][k])
+      colors[2][k] = rounded_amount(amounts[2][k])
     }
   } else {
     for k in 0..lanes {
@@ -239,17 +239,20 @@ inline fn Recipe.amounts(self, mode: Mode, top: Words, bottom: Words, coverage: 
   out
 }
 
+// Returns the level that's nearest to an amount, which is out of 255⁴.
+inline fn rounded_amount(amount: u32) -> u32 { (amount +% full_cubed / 2) / full_cubed }
+
 // Divides to the nearest whole number, which has to be under 256. Vectors have no instruction for
 // it.
 inline fn long_division(amount: u32, divisor: u32) -> u32 {
-  claim if 0 < divisor <= 16_581_375 and amount <= 255 * divisor {
+  claim if 0 < divisor <= full_cubed and amount <= 255 * divisor {
     result == (amount + divisor / 2) / divisor
   }
 
   var rest = amount +% divisor / 2, quotient: u32 = 0
   for bit in reverse 0..8 {
     invariant quotient + (1 << bit) <= 256
-    invariant if 0 < divisor <= 16_581_375 and amount <= 255 * divisor {
+    invariant if 0 < divisor <= full_cubed and amount <= 255 * divisor {
       rest < divisor * (1 << bit) and rest + quotient * divisor == amount + divisor / 2
     }
 

@@ -11,6 +11,10 @@ part block, proofs/actions, proofs/channels, proofs/formula, proofs/modes, proof
 // A channel's value, an alpha or a coverage, where 255 stands for 1.
 pub type Level = u32 where it <= 255
 
+// A product of levels is only rounded at the end. These stand for 1 in a product of two and three.
+const full_squared = 255 * 255
+const full_cubed = 255 * 255 * 255
+
 type Shift = Int where 0 <= it <= 24
 
 // The order of a pixel's four bytes in memory. The columns say where each channel is, once those
@@ -98,12 +102,12 @@ inline fn mixed(mode: Mode, top: Ink, bottom: Ink) -> u32 {
 
 // Returns the alpha that blending gives, out of 255³.
 inline fn blended_alpha(action: Action, top: Level, bottom: Level, coverage: Level) -> u32 {
-  claim result <= 16_581_375
+  claim result <= full_cubed
 
   match action {
-    :over | :behind => 65_025 * bottom + top * coverage * (255 - bottom)
-    :erase => bottom * (65_025 - top * coverage)
-    :alpha_lock => 65_025 * bottom
+    :over | :behind => full_squared * bottom + top * coverage * (255 - bottom)
+    :erase => bottom * (full_squared - top * coverage)
+    :alpha_lock => full_squared * bottom
   }
 }
 
@@ -136,10 +140,18 @@ inline fn blended_amount(
   claim result <= 255 * blended_alpha(action, top.alpha, bottom.alpha, coverage) by { cases action }
   claim result
     == covered(action, mode, top, bottom) * coverage
-      + bottom.amount * (65_025 - top.alpha * coverage)
+      + bottom.amount * (full_squared - top.alpha * coverage)
 
   // The operators can't wrap. They only keep a guard out of the vector code.
-  covered(action, mode, top, bottom) *% coverage +% bottom.amount * (65_025 - top.alpha * coverage)
+  covered(action, mode, top, bottom) *% coverage
+    +% bottom.amount * (full_squared - top.alpha * coverage)
+}
+
+// Returns the level that's nearest to a number out of 255³. Adding half the divisor rounds it.
+inline fn rounded_level(n: u32) -> u32 {
+  require n <= full_cubed
+
+  (n + full_squared / 2) / full_squared
 }
 
 // Returns how much of a source pixel shows through a mask's level and an opacity.
@@ -159,7 +171,7 @@ pub inline fn Recipe.doing(self, action: Action) -> Recipe { Recipe { ..self, ac
 pub fn Recipe.blend(self, top: u32, bottom: u32, coverage: Level) -> u32 {
   claim if @source.alpha_of(top) == 0 or coverage == 0 { result == bottom }
 
-  alpha = (@weight(top, bottom, coverage) + 32_512) / 65_025
+  alpha = rounded_level(@weight(top, bottom, coverage))
   if @source.alpha_of(top) == 0 or coverage == 0 { return bottom }
   if alpha == 0 { return @vanished(bottom) }
 
@@ -231,7 +243,7 @@ fn Recipe.color(self, top: u32, bottom: u32, coverage: Level, from: Shift, to: S
   weight = @weight(top, bottom, coverage)
   if weight == 0 { return 0 }
 
-  divisor = if @destination.alpha is :premultiplied { 16_581_375 } else { weight }
+  divisor = if @destination.alpha is :premultiplied { full_cubed } else { weight }
   (@amount(@mode, top, bottom, coverage, from, to) + divisor / 2) / divisor
 }
 

@@ -20,7 +20,7 @@ proof fn packs(format: Format, red: Level, green: Level, blue: Level, alpha: Lev
 }
 
 spec fn Recipe.new_alpha(self, top: u32, bottom: u32, coverage: Level) -> Int {
-  (@weight(top, bottom, coverage) + 32_512) / 65_025
+  (@weight(top, bottom, coverage) + full_squared / 2) / full_squared
 }
 
 proof fn color_fits(

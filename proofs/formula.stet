@@ -20,7 +20,7 @@ spec fn exact_covered(action: Action, mode: Mode, top: Ink, bottom: Ink) -> Int 
 // The same for `blended_amount`, out of 255⁵.
 spec fn exact_amount(action: Action, mode: Mode, top: Ink, bottom: Ink, coverage: Level) -> Int {
   exact_covered(action, mode, top, bottom) * coverage
-    + 255 * bottom.amount * (65_025 - top.alpha * coverage)
+    + 255 * bottom.amount * (full_squared - top.alpha * coverage)
 }
 
 const fifth_power = 255 * 255 * 255 * 255 * 255
@@ -50,7 +50,7 @@ proof fn composites(
   spec third = whole(1).minus(a).times(b).times(lower)
   spec x = 255 * top.amount * (255 - bottom.alpha) * coverage
   spec y = exact_mix(mode, top, bottom) * coverage
-  spec z = 255 * bottom.amount * (65_025 - top.alpha * coverage)
+  spec z = 255 * bottom.amount * (full_squared - top.alpha * coverage)
 
   // In each of the three parts, a layer's alpha cancels the one that its color was divided by.
   prove first.equals(x, fifth_power)
@@ -60,7 +60,7 @@ proof fn composites(
     :over => adds(first.plus(second), third, x + y, z, fifth_power)
     :erase => {}
     :alpha_lock => adds(third, second, z, y, fifth_power)
-    :behind => adds(b.times(lower), first, 255 * 65_025 * bottom.amount, x, fifth_power)
+    :behind => adds(b.times(lower), first, 255 * full_squared * bottom.amount, x, fifth_power)
   }
 }
 
@@ -77,8 +77,8 @@ proof fn amount_is_near(action: Action, mode: Mode, top: Ink, bottom: Ink, cover
   // There's only a remainder if the action mixes and the bottom pixel has some alpha, and then the
   // weight is large.
   match action {
-    :over => prove if bottom.alpha > 0 { weight >= 65_025 and error.abs() <= 510 * 255 }
-    :alpha_lock => prove weight >= 65_025 and error.abs() <= 510 * 255
+    :over => prove if bottom.alpha > 0 { weight >= full_squared and error.abs() <= 510 * 255 }
+    :alpha_lock => prove weight >= full_squared and error.abs() <= 510 * 255
     :erase | :behind => prove error == 0
   }
 }
@@ -86,7 +86,7 @@ proof fn amount_is_near(action: Action, mode: Mode, top: Ink, bottom: Ink, cover
 // Rounding adds up to half a level to that.
 proof fn rounds(value: Fraction, exact: Int, amount: Int, divisor: Int) {
   require amount >= 0, divisor > 0, 100 * (255 * amount - exact).abs() < 255 * divisor
-  require value.equals(exact, 65_025 * divisor)
+  require value.equals(exact, full_squared * divisor)
   claim is_near((amount + divisor / 2) / divisor, value)
 
   spec level = (amount + divisor / 2) / divisor
@@ -100,13 +100,13 @@ proof fn rounds(value: Fraction, exact: Int, amount: Int, divisor: Int) {
 proof fn finds_alpha(recipe: Recipe, top: u32, bottom: u32, coverage: Level) {
   spec layers = Layers { recipe, top, bottom, coverage }
   claim layers.top_alpha().equals(0, 1) == (recipe.source.alpha_of(top) == 0 or coverage == 0)
-  claim layers.alpha().equals(recipe.weight(top, bottom, coverage), 16_581_375)
+  claim layers.alpha().equals(recipe.weight(top, bottom, coverage), full_cubed)
   claim nearest_level(layers.alpha()) == recipe.new_alpha(top, bottom, coverage)
 }
 
 proof fn divides(color: Fraction, alpha: Fraction, exact: Int, weight: Int) {
-  require color.equals(exact, fifth_power), alpha.equals(weight, 16_581_375), weight > 0
-  claim color.over(alpha).equals(exact, 65_025 * weight)
+  require color.equals(exact, fifth_power), alpha.equals(weight, full_cubed), weight > 0
+  claim color.over(alpha).equals(exact, full_squared * weight)
 }
 
 proof fn color_is_near(
@@ -131,7 +131,7 @@ proof fn color_is_near(
   spec bottom_ink = recipe.destination.ink_of(bottom, to)
   spec exact = exact_amount(recipe.action, recipe.mode, top_ink, bottom_ink, coverage)
   spec color = layers.premultiplied(upper, lower)
-  spec divisor = if recipe.destination.alpha is :premultiplied { 16_581_375 } else { weight }
+  spec divisor = if recipe.destination.alpha is :premultiplied { full_cubed } else { weight }
 
   // Both inks stand for the straight colors that the formula takes.
   reads_ink(recipe.source, top, from)

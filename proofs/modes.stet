@@ -49,7 +49,7 @@ spec fn Ink.has_color(self, color: Fraction) -> Bool { color.equals(@amount, 255
 proof fn mixes(mode: Mode, top: Ink, bottom: Ink, upper: Fraction, lower: Fraction) {
   require top.has_color(upper), bottom.has_color(lower)
   claim mix(mode, upper, lower)
-    .equals(exact_mix(mode, top, bottom), 65_025 * top.alpha * bottom.alpha)
+    .equals(exact_mix(mode, top, bottom), full_squared * top.alpha * bottom.alpha)
 
   spec p = 255 * top.alpha
   spec q = 255 * bottom.alpha
