@@ -25,11 +25,11 @@ pub inline fn Recipe.blend_block(self, top: Words, bottom: Words, coverage: Leve
     or (@action is not :erase and all_lanes(k => @destination.alpha_of(bottom[k]) == 255))
 
   if is_normal and is_flat and all_lanes(k => coverage[k] == 255) {
-    return @fully_laid_over(top, bottom)
+    return @full_normal_pixels(top, bottom)
   }
 
   colors = if is_normal and is_flat {
-    @laid_over(top, bottom, coverage)
+    @normal_colors(top, bottom, coverage)
   } else {
     @mixed_colors(top, bottom, coverage, is_flat)
   }
@@ -105,7 +105,7 @@ inline fn Recipe.copied(self, top: Words, bottom: Words) -> Words {
 }
 
 // Normal mode at full coverage, onto pixels that are premultiplied or opaque.
-inline fn Recipe.fully_laid_over(self, top: Words, bottom: Words) -> Words {
+inline fn Recipe.full_normal_pixels(self, top: Words, bottom: Words) -> Words {
   proved require @is_normal(), every k in 0..lanes { @is_flat(bottom[k]) }
   claim every k in 0..lanes { result[k] == @blend(top[k], bottom[k], 255) }
 
@@ -113,9 +113,9 @@ inline fn Recipe.fully_laid_over(self, top: Words, bottom: Words) -> Words {
   var out = [u32(0); lanes]
   for k in 0..lanes {
     (upper, lower) = (@source.alpha_of(top[k]), @destination.alpha_of(bottom[k]))
-    red = @fully_over(top[k], bottom[k], from.red, to.red)
-    green = @fully_over(top[k], bottom[k], from.green, to.green)
-    blue = @fully_over(top[k], bottom[k], from.blue, to.blue)
+    red = @full_normal_color(top[k], bottom[k], from.red, to.red)
+    green = @full_normal_color(top[k], bottom[k], from.green, to.green)
+    blue = @full_normal_color(top[k], bottom[k], from.blue, to.blue)
     proof full_alpha(upper, lower)
     pixel = @destination.pack(red, green, blue, upper + over_255(lower * (255 - upper)), bottom[k])
     out[k] = if upper > 0 { pixel } else { bottom[k] }
@@ -124,7 +124,8 @@ inline fn Recipe.fully_laid_over(self, top: Words, bottom: Words) -> Words {
   out
 }
 
-inline fn Recipe.fully_over(self, top: u32, bottom: u32, from: Shift, to: Shift) -> u32 {
+// One channel of one lane of `full_normal_pixels`.
+inline fn Recipe.full_normal_color(self, top: u32, bottom: u32, from: Shift, to: Shift) -> u32 {
   proved require @is_normal(), @is_flat(bottom)
   claim result == @color(top, bottom, 255, from, to)
 
@@ -142,22 +143,30 @@ inline fn over_255(n: u32) -> u32 {
 }
 
 // Normal mode, onto pixels that are premultiplied or opaque.
-inline fn Recipe.laid_over(self, top: Words, bottom: Words, coverage: Levels) -> Colors {
+inline fn Recipe.normal_colors(self, top: Words, bottom: Words, coverage: Levels) -> Colors {
   proved require @is_normal(), every k in 0..lanes { @is_flat(bottom[k]) }
   claim every k in 0..lanes { @has_colors(result, top, bottom, coverage, k) }
 
   (from, to) = (@source.order, @destination.order)
   var colors = [[u32(0); lanes]; 3]
   for k in 0..lanes {
-    colors[0][k] = @over(top[k], bottom[k], coverage[k], from.red, to.red)
-    colors[1][k] = @over(top[k], bottom[k], coverage[k], from.green, to.green)
-    colors[2][k] = @over(top[k], bottom[k], coverage[k], from.blue, to.blue)
+    colors[0][k] = @normal_color(top[k], bottom[k], coverage[k], from.red, to.red)
+    colors[1][k] = @normal_color(top[k], bottom[k], coverage[k], from.green, to.green)
+    colors[2][k] = @normal_color(top[k], bottom[k], coverage[k], from.blue, to.blue)
   }
 
   colors
 }
 
-inline fn Recipe.over(self, top: u32, bottom: u32, coverage: Level, from: Shift, to: Shift) -> u32 {
+// One channel of one lane of `normal_colors`.
+inline fn Recipe.normal_color(
+  self,
+  top: u32,
+  bottom: u32,
+  coverage: Level,
+  from: Shift,
+  to: Shift,
+) -> u32 {
   proved require @is_normal(), @is_flat(bottom)
   claim result == @color(top, bottom, coverage, from, to)
 

@@ -7,8 +7,9 @@ import ./pairing { Axis, is_past, pair_lines_up, rows_line_up, rows_overlap, shi
 import ./pixel { blend_follows_formula, blend_is_harmless, blend_keeps_format, coverage_of }
 import ./plan { Mask, Plan, Refusal, Request, mirrored }
 import ./rules {
-  Offset, Paste, address, agree, column_for, has_pixel, holds, is_fault_of, is_sound,
-  is_transparent, is_true_reason, is_unflippable, is_valid, lines_up, reaches, row_for, row_start,
+  Offset, Paste, address, agree, column_for, has_pixel, holds, is_sound, is_transparent,
+  is_true_reason, is_true_reason_for_color, is_unflippable, is_valid, lines_up, reaches, row_for,
+  row_start,
 }
 import ./run {
   Source, Span, blend_run, blended, is_blended, is_change, level_of, mask_part, piece_width,
@@ -176,8 +177,12 @@ export fn blend_color(edit destination: [u8], fill: Fill, mask: Mask?) -> Rect f
 
   claim never allocates
   claim terminates
-  claim fails == Refusal.all.any(reason => is_fault_of(reason, fill, mask, destination.size))
-  claim if fails reason { is_fault_of(reason, fill, mask, destination.size) }
+  claim fails
+    == Refusal.all.any(reason => is_true_reason_for_color(reason, fill, mask, destination.size))
+  claim if fails reason {
+    is_true_reason_for_color(reason, fill, mask, destination.size)
+  }
+
   claim if fails { destination == old destination }
   claim if succeeds { paste.is_drawn(destination) }
   claim if succeeds { paste.is_contained(destination) }

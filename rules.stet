@@ -1,5 +1,5 @@
 // What a call has to do, pixel by pixel, with no clipping and no order of work. These definitions
-// are only for the claims in layer_blend.stet.
+// are only for claims and proofs. They're never built into the library.
 import ./colors { Layers, coverage_for, erases_opaque, is_harmless, keeps_format }
 import ./fill { Fill }
 import ./geometry { Layout, Point, Rect }
@@ -66,6 +66,18 @@ pub spec fn is_true_reason(
   }
 }
 
+// The same, for a color.
+pub spec fn is_true_reason_for_color(reason: Refusal, fill: Fill, mask: Mask?, size: Int) -> Bool {
+  match reason {
+    :bad_destination => not is_sound(fill.destination, 4, size)
+    :bad_source | :unflippable_overlap => false
+    :bad_mask => mask is some(m) and not is_sound(m.layout, 1, m.bytes.size)
+    :negative_size => (fill.area is some(area) and is_backward(area))
+      or (fill.clip is some(clip) and is_backward(clip))
+    :no_alpha_to_erase => fill.action is :erase and fill.format.alpha is :opaque
+  }
+}
+
 spec fn is_backward(rect: Rect) -> Bool { rect.width < 0 or rect.height < 0 }
 
 // The source's column that lands on the destination's column `x`, whether or not either exists.
@@ -122,18 +134,6 @@ pub spec fn lines_up(request: Request, mask: Mask?, offset: Offset) -> Bool {
 pub spec fn is_unflippable(request: Request, mask: Mask?) -> Bool {
   (request.flip.left_right or request.flip.top_bottom)
     and every offset: Offset { not lines_up(request, mask, offset) }
-}
-
-// The same as `is_true_reason`, for a color.
-pub spec fn is_fault_of(reason: Refusal, fill: Fill, mask: Mask?, size: Int) -> Bool {
-  match reason {
-    :bad_destination => not is_sound(fill.destination, 4, size)
-    :bad_source | :unflippable_overlap => false
-    :bad_mask => mask is some(m) and not is_sound(m.layout, 1, m.bytes.size)
-    :negative_size => (fill.area is some(area) and is_backward(area))
-      or (fill.clip is some(clip) and is_backward(clip))
-    :no_alpha_to_erase => fill.action is :erase and fill.format.alpha is :opaque
-  }
 }
 
 // One call's arguments, with the bytes of both pictures as they were before it. If there's a

@@ -1,12 +1,6 @@
 // Why no action does what it mustn't to a pixel's alpha.
 part of pixel
 
-// A pixel has nothing but its four channels.
-pub proof fn same_channels(order: Order, one: u32, other: u32) {
-  require channels_of(order, one) == channels_of(order, other)
-  claim one == other
-}
-
 proof fn hidden_behind(
   recipe: Recipe,
   top: u32,

@@ -1,6 +1,12 @@
 // Why `Recipe.blend` finds each channel where its format says, and keeps that format.
 part of pixel
 
+// A pixel has nothing but its four channels.
+pub proof fn same_channels(order: Order, one: u32, other: u32) {
+  require channels_of(order, one) == channels_of(order, other)
+  claim one == other
+}
+
 proof fn finds_channels(order: Order, pixel: u32) {
   claim channels_of(order, pixel) == Channels {
     red: level_at(pixel, order.red),
