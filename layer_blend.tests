@@ -3,7 +3,7 @@ import ./fill { Color }
 import ./geometry { Flip, Layout }
 import ./model
 import ./pixel { Action, Format, Mode, Recipe }
-import ./scenes { any_bytes, any_layout, any_point, any_request, size_of }
+import ./scenes { any_bytes, any_request, any_stencil, size_of }
 
 const straight = Format { order: :rgba, alpha: :straight }
 const normal = Recipe { source: straight, destination: straight, mode: :normal }
@@ -18,33 +18,52 @@ fn whole(layout: Layout) -> Request {
   Request { source: layout, destination: layout, area, to: Point { x: 0, y: 0 }, recipe: normal }
 }
 
-fn expect_model(canvas: [u8], source: [u8], request: Request, mask: Mask? = none) {
-  var actual = copy canvas, expected = copy canvas
+// Makes a call on a copy of `before`, and expects what the model does with a paste from `source`.
+// `is_shared` says that the call reads its source from that same memory.
+fn expect_call(
+  before: [u8],
+  source: [u8],
+  request: Request,
+  mask: Mask?,
+  is_shared: Bool,
+  call: fn(edit [u8]) -> Rect fails Refusal,
+) {
+  var actual = copy before, expected = copy before
   if model.is_refused(request.recipe) {
-    expect blend(edit actual, source, request, mask) fails :no_alpha_to_erase
+    expect call(edit actual) fails :no_alpha_to_erase
+  } else if is_shared and model.is_unflippable(request, mask) {
+    expect request.source != request.destination  // A picture always lines up with itself.
+    expect call(edit actual) fails :unflippable_overlap
   } else {
-    changed = blend(edit actual, source, request, mask)
+    changed = call(edit actual)
     expect changed == model.blend(edit expected, source, request, mask)
   }
 
   expect actual == expected
 }
 
-test "a paste agrees with the model" (seed: u64, recipe: Recipe) {
-  var rng = random.new(seed)
-  request = any_request(edit rng, recipe)
-  canvas = any_bytes(edit rng, size_of(request.destination, 4))
-  expect_model(canvas, any_bytes(edit rng, size_of(request.source, 4)), request)
+fn expect_model(canvas: [u8], source: [u8], request: Request, mask: Mask? = none) {
+  expect_call(
+    canvas,
+    source,
+    request,
+    mask,
+    is_shared: false,
+    call: actual => blend(edit actual, source, request, mask),
+  )
 }
 
-test "a paste through a mask agrees with the model" (seed: u64, recipe: Recipe) {
+test "a paste agrees with the model, flipped or not and with or without a mask" (
+  seed: u64,
+  recipe: Recipe,
+) {
   var rng = random.new(seed)
-  request = any_request(edit rng, recipe)
-  layout = any_layout(edit rng, 1)
-  bytes = any_bytes(edit rng, size_of(layout, 1))
-  mask = Mask { bytes, layout, at: any_point(edit rng) }
+  flip = each(Flip {}, left_right, top_bottom, both_ways)
+  request = Request { ..any_request(edit rng, recipe), flip }
   canvas = any_bytes(edit rng, size_of(request.destination, 4))
-  expect_model(canvas, any_bytes(edit rng, size_of(request.source, 4)), request, mask)
+  source = any_bytes(edit rng, size_of(request.source, 4))
+  expect_model(canvas, source, request)
+  expect_model(canvas, source, request, any_stencil(edit rng).mask())
 }
 
 test "a mask and an opacity both scale the source" {
@@ -119,18 +138,6 @@ test "a picture is flipped either way, or both" {
   expect canvas == expected
 }
 
-test "a flipped paste agrees with the model" (seed: u64, recipe: Recipe, is_masked: Bool) {
-  var rng = random.new(seed)
-  flip = each(left_right, top_bottom, both_ways)
-  request = Request { ..any_request(edit rng, recipe), flip }
-  layout = any_layout(edit rng, 1)
-  bytes = any_bytes(edit rng, size_of(layout, 1))
-  mask = Mask { bytes, layout, at: any_point(edit rng) }
-  canvas = any_bytes(edit rng, size_of(request.destination, 4))
-  source = any_bytes(edit rng, size_of(request.source, 4))
-  expect_model(canvas, source, request, if is_masked { mask } else { none })
-}
-
 test "a row of several pieces is flipped as a whole, and its mask isn't" {
   var rng = random.new(5)
   width = each(piece_width, piece_width + 1, 2 * piece_width + 21)
@@ -145,39 +152,21 @@ test "a row of several pieces is flipped as a whole, and its mask isn't" {
 fn expect_copy(edit rng: random.Rng, request: Request, mask: Mask? = none) {
   (destination_end, source_end) = (size_of(request.destination, 4), size_of(request.source, 4))
   before = any_bytes(edit rng, max(destination_end, source_end))
-  var actual = copy before, expected = copy before
-  if model.is_refused(request.recipe) {
-    expect blend_within(
-      edit actual,
-      destination_end,
-      source_end,
-      request,
-      mask,
-    ) fails :no_alpha_to_erase
-  } else if model.is_unflippable(request, mask) {
-    expect request.source != request.destination  // A picture always lines up with itself.
-    expect blend_within(
-      edit actual,
-      destination_end,
-      source_end,
-      request,
-      mask,
-    ) fails :unflippable_overlap
-  } else {
-    changed = blend_within(edit actual, destination_end, source_end, request, mask)
-    expect changed == model.blend(edit expected, before, request, mask)
-  }
-
-  expect actual == expected
+  expect_call(
+    before,
+    before,
+    request,
+    mask,
+    is_shared: true,
+    call: actual => blend_within(edit actual, destination_end, source_end, request, mask),
+  )
 }
 
 test "overlapping pictures blend as a copy would" (seed: u64, recipe: Recipe, is_masked: Bool) {
   var rng = random.new(seed)
   request = any_request(edit rng, recipe)
-  layout = any_layout(edit rng, 1)
-  bytes = any_bytes(edit rng, size_of(layout, 1))
-  mask = Mask { bytes, layout, at: any_point(edit rng) }
-  expect_copy(edit rng, request, if is_masked { mask } else { none })
+  stencil = any_stencil(edit rng)
+  expect_copy(edit rng, request, if is_masked { stencil.mask() } else { none })
 }
 
 test "a picture of several pieces to a row scrolls in every direction, through a mask" {
@@ -259,15 +248,15 @@ fn expect_picture(edit rng: random.Rng, fill: Fill, mask: Mask?) {
   source = Layout { width, height, stride: 4 * width }
   request = Request { ..whole(source), destination, to: Point { x, y }, clip, recipe, opacity }
 
-  var actual = any_bytes(edit rng, size_of(destination, 4)), expected = copy actual
-  if model.is_refused(recipe) {
-    expect blend_color(edit actual, fill, mask) fails :no_alpha_to_erase
-  } else {
-    changed = blend_color(edit actual, fill, mask)
-    expect changed == model.blend(edit expected, picture, request, mask)
-  }
-
-  expect actual == expected
+  canvas = any_bytes(edit rng, size_of(destination, 4))
+  expect_call(
+    canvas,
+    picture,
+    request,
+    mask,
+    is_shared: false,
+    call: actual => blend_color(edit actual, fill, mask),
+  )
 }
 
 test "a color gives what a picture of it would" (
@@ -280,13 +269,11 @@ test "a color gives what a picture of it would" (
   var rng = random.new(seed)
   Request { destination, area, clip, opacity, .. } = any_request(edit rng, normal)
   fill = Fill { color, destination, format, clip, mode, action, opacity }
-  layout = any_layout(edit rng, 1)
-  bytes = any_bytes(edit rng, size_of(layout, 1))
-  mask = Mask { bytes, layout, at: any_point(edit rng) }
+  stencil = any_stencil(edit rng)
   expect_picture(
     edit rng,
     if rng.below(2) == 0 { fill } else { Fill { ..fill, area } },
-    if rng.below(2) == 0 { mask } else { none },
+    if rng.below(2) == 0 { stencil.mask() } else { none },
   )
 }
 

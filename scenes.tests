@@ -2,7 +2,7 @@
 import random { Rng }
 import ./geometry { Layout, Point, Rect }
 import ./pixel { Recipe }
-import ./plan { Request }
+import ./plan { Mask, Request }
 
 // Returns bytes in runs of zeros, of 255s and of noise, as real pictures have.
 pub fn any_bytes(edit rng: Rng, size: Size) -> List<u8> {
@@ -41,6 +41,16 @@ pub fn any_point(edit rng: Rng) -> Point { Point { x: rng.below(13) - 6, y: rng.
 fn any_rect(edit rng: Rng) -> Rect {
   Point { x, y } = any_point(edit rng)
   Rect { x, y, width: rng.below(80), height: rng.below(10) }
+}
+
+// A Mask only borrows its bytes, so this owns them.
+pub data Stencil { bytes: List<u8>, layout: Layout, at: Point }
+
+pub fn Stencil.mask(self) -> Mask { Mask { bytes: @bytes, layout: @layout, at: @at } }
+
+pub fn any_stencil(edit rng: Rng) -> Stencil {
+  layout = any_layout(edit rng, 1)
+  Stencil { bytes: any_bytes(edit rng, size_of(layout, 1)), layout, at: any_point(edit rng) }
 }
 
 // Most of these leave something to blend, and are cut off on some side.
