@@ -136,15 +136,18 @@ fn any_level(edit rng: random.Rng) -> Level {
   u32(if rng.below(2) == 0 { rng.below(256) } else { [0, 1, 254, 255][rng.below(4)] })
 }
 
-// A block only takes a shortcut if all of its lanes allow it, which random pixels never would.
+// A block only takes a shortcut for the action `over` in normal mode, and only if all of its lanes
+// allow it, which random pixels never would. So this forces each mix of those conditions.
 test "a block gives what its pixels would alone" (any_recipe: Recipe, seed: u64) {
   var rng = random.new(seed)
-  for shortcuts in 0..16 {
-    recipe = if (shortcuts & 1) == 0 { any_recipe } else { Recipe { ..any_recipe, mode: :normal } }
-    top = any_words(edit rng, recipe.source, (shortcuts & 2) != 0)
-    bottom = any_words(edit rng, recipe.destination, (shortcuts & 4) != 0)
+  for forced in 0..32 {
+    var recipe = any_recipe
+    if (forced & 1) != 0 { recipe.action = :over }
+    if (forced & 2) != 0 { recipe.mode = :normal }
+    top = any_words(edit rng, recipe.source, is_solid: (forced & 4) != 0)
+    bottom = any_words(edit rng, recipe.destination, is_solid: (forced & 8) != 0)
     var coverage: Levels = [255; lanes]
-    if (shortcuts & 8) == 0 {
+    if (forced & 16) == 0 {
       for edit level in coverage { level = any_level(edit rng) }
     }
 
