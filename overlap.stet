@@ -44,6 +44,7 @@ pub fn blend_run_within(
       )
     }
 
+    // The span fits the pixels that are blended so far.
     invariant is_change(changed, memory[to..end], was, width)
 
     count = min(piece_width, width - done)

@@ -201,6 +201,8 @@ pub fn Request.plan(self, destination_size: Size, source_size: Size, mask: Mask?
   }
 
   if mask is some(m) { plan.mask = rows_from(m.layout, 1, x - m.at.x, y - m.at.y) }
+
+  // In each buffer, the plan's rows are where its layout puts them.
   proof rows_lie(plan.destination, @destination, 4, x, y, plan.width, plan.height, destination_size)
   proof rows_lie(plan.source, @source, 4, from_x, from_y, plan.width, plan.height, source_size)
   proof if mask is some(m) {

@@ -14,7 +14,6 @@ inline fn scroll_within(edit memory: [u8], plan: Plan, request: Request, mask: M
 
   var changed = nothing
   spec var progress = Progress { paste, pieces: [] }
-  proof begins(paste, plan, memory.size, memory.size)
   for row in 0..plan.height {
     // So far, only the rows above this one that move back are done.
     invariant identical(progress.paste, paste) and progress.shows(plan, memory, changed)

@@ -82,8 +82,6 @@ pub inline fn blend_staged(
     }
 
     span = blend_run(edit destination[start..start + size], piece[..size], levels, recipe, opacity)
-    prove every i in 0..x { pixel_at(destination, 4 * i) == pixel_at(before, 4 * i) }
-
     changed = joined(changed, span, x)
     x += count
   }

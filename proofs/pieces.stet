@@ -45,6 +45,7 @@ proof fn pixel_is_intact(
 
   claim pixel_at(now, at) == pixel_at(progress.paste.before, at)
 
+  // The rows line up, so a row that it shares a byte with has it as a whole pixel.
   if range_list(0, plan.height)
         .find_where(row => -4 < at - plan.destination.position(row) < 4 * plan.width)
       is some(row) {

@@ -184,7 +184,6 @@ proof fn advances(
       and paste.pixel(now, x, y) == paste.wanted(x, y)
   } by {
     prove progress.shows_at(plan, was, rect, x - plan.x, piece.row)
-    prove reaches(paste.request, paste.mask, x, y)
     prove top.pixel(x - left) == paste.top(x, y)
   }
 
@@ -192,9 +191,7 @@ proof fn advances(
     every x in 0..plan.width { progress.plus(piece).shows_at(plan, now, larger, x, row) }
   } by {
     prove progress.shows_at(plan, was, rect, x, row)
-    if piece.has(x, row) {
-      prove paste.pixel(now, plan.x + x, y) == paste.wanted(plan.x + x, y)
-    } else {
+    if not piece.has(x, row) {
       prove paste.pixel(now, plan.x + x, plan.y + row) == paste.pixel(was, plan.x + x, plan.y + row)
     }
   }
@@ -276,10 +273,6 @@ proof fn pixel_is_right(progress: Progress, plan: Plan, now: [u8], rect: Rect, x
   require has_pixel(layout, x, y)
 
   claim is_right(paste, now, rect, x, y)
-
-  if reaches(paste.request, paste.mask, x, y) {
-    prove progress.shows_at(plan, now, rect, x - plan.x, y - plan.y)
-  }
 
   // A pixel that the request doesn't reach shares no byte with a row that it does.
   rows_are_apart(layout)
