@@ -1,5 +1,6 @@
 #!/bin/sh
-# Builds the library for C++ as README.md does, and runs the C++ tests, demo and benchmark.
+# Builds the library for C++ as README.md does, and runs the C++ tests, that page's examples, the demo
+# and the benchmark.
 set -eu
 
 # Each of these folders gets a build of the library, and the programs that are linked with it. The
@@ -16,19 +17,19 @@ build_library() (
   cc -O2 -ffreestanding -fPIC -c "$folder/layer_blend_rt.c" -o "$folder/rt.o"
 )
 
-# Takes the folder and a program's path in hosts/cpp, and then any more flags for the compiler.
+# Takes the folder and a program's source file, and then any more flags for the compiler.
 compile() (
-  folder=$1 program=$2
+  folder=$1 file=$2
   shift 2
-  c++ -std=c++17 -O2 -Wall -Wextra -Werror -I"$folder" -Ihosts/cpp "hosts/cpp/$program.cpp" \
-    "$folder/rt.o" "$folder/liblayer_blend.a" -pthread -o "$folder/$(basename "$program")" "$@"
+  c++ -std=c++17 -O2 -Wall -Wextra -Werror -I"$folder" -Ihosts/cpp "$file" \
+    "$folder/rt.o" "$folder/liblayer_blend.a" -pthread -o "$folder/$(basename "$file" .cpp)" "$@"
 )
 
 # These run on each version of the vector code.
 tests="example_tests random_tests refusal_tests memory_tests thread_tests jump_tests"
 
 compile_tests() (
-  for name in $tests; do compile "$1" "tests/$name"; done
+  for name in $tests; do compile "$1" "hosts/cpp/tests/$name.cpp"; done
 )
 
 # Takes the folder, and then any arguments for the tests.
@@ -54,7 +55,7 @@ jobs="$jobs $!"
 
 # With the header and the library in it, a plug-in has nothing to allocate with, and nowhere to keep
 # a thread's state. The flags leave out what the compiler would import for itself.
-compile "$widest" tests/plugin -fPIC -shared -nostartfiles -fno-exceptions -fno-stack-protector
+compile "$widest" hosts/cpp/tests/plugin.cpp -fPIC -shared -nostartfiles -fno-exceptions -fno-stack-protector
 imports=$(nm --dynamic --undefined-only --just-symbols --without-symbol-versions "$widest/plugin" | xargs)
 thread_locals=$(readelf --syms --wide "$widest/plugin" | awk '$4 == "TLS" { print $8 }' | sort -u | xargs)
 if [ "$imports" != "memmove memset" ] || [ "$thread_locals" != own ]; then
@@ -62,16 +63,26 @@ if [ "$imports" != "memmove memset" ] || [ "$thread_locals" != own ]; then
   exit 1
 fi
 
-compile "$widest" tests/plugin -fPIC -shared
-compile "$widest" tests/plugin_tests -ldl
+compile "$widest" hosts/cpp/tests/plugin.cpp -fPIC -shared
+compile "$widest" hosts/cpp/tests/plugin_tests.cpp -ldl
 "$widest/plugin_tests" "$widest/plugin"
 
 for headers in "-include bits/stdc++.h" "-include cstdio" ""; do
-  compile "$widest" tests/macro_tests $headers
+  compile "$widest" hosts/cpp/tests/macro_tests.cpp $headers
   "$widest/macro_tests"
 done
 
-compile "$widest" demo
+# README.md's later examples go at the end of its first one's main, which has to print what it shows.
+blocks_in_readme() (
+  sed -n "/^\`\`\`$1\$/,/^\`\`\`\$/p" README.md | grep -v '^```'
+)
+
+{ blocks_in_readme cpp | grep -v '^}$'; echo '}'; } > "$widest/example.cpp"
+compile "$widest" "$widest/example.cpp"
+"$widest/example" > "$widest/example.txt"
+blocks_in_readme text | diff - "$widest/example.txt"
+
+compile "$widest" hosts/cpp/demo.cpp
 "$widest/demo" "$widest/demo.ppm" > "$widest/demo.txt"
 grep -q '^off a corner  *changed 60 x 76 at (0, 440)$' "$widest/demo.txt"
 grep -q '^far away  *changed 0 x 0 at (0, 0)$' "$widest/demo.txt"
@@ -86,8 +97,8 @@ grep -q '^its reflection  *changed 104 x 52 at (598, 342)$' "$widest/demo.txt"
 for job in $jobs; do wait "$job"; done
 
 # This replaces a program that those jobs ran, so it has to come after them.
-compile "$widest" tests/jump_tests -O0
+compile "$widest" hosts/cpp/tests/jump_tests.cpp -O0
 "$widest/jump_tests"
 
-compile "$widest" bench
+compile "$widest" hosts/cpp/bench.cpp
 "$widest/bench"
