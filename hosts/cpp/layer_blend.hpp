@@ -299,18 +299,17 @@ inline Result blend(const Image &destination, const ConstImage &source,
   const bool is_shared = to.overlaps(from) && !to.wraps() && !from.wraps();
   const Extent edited = is_shared ? to.joined(from) : to, read = is_shared ? Extent{} : from;
   layer_blend_Request request = request_for(destination, source, options);
-  const layer_blend_MaskOrNone mask = to_c(options.mask);
 
   const Status status = refusals::status_for(destination, &source, options, edited, read, request);
   if (status != Status::ok) return {status, {}};
 
   const layer_blend_MutableBytes memory = {reinterpret_cast<std::uint8_t *>(edited.start), edited.size};
-  if (!is_shared) return result_of(layer_blend_blend(memory, {source.data, from.size}, &request, mask));
+  if (!is_shared) return result_of(layer_blend_blend(memory, {source.data, from.size}, &request, to_c(options.mask)));
 
   request.destination.offset = to.start - edited.start;
   request.source.offset = from.start - edited.start;
   const std::int64_t to_end = to.end() - edited.start, from_end = from.end() - edited.start;
-  return result_of(layer_blend_blend_within(memory, to_end, from_end, &request, mask));
+  return result_of(layer_blend_blend_within(memory, to_end, from_end, &request, to_c(options.mask)));
 }
 
 // Does what `blend` would do with a large enough straight picture of `color`. With an `area`, the
@@ -323,12 +322,11 @@ inline Result blend_color(const Image &destination, const SolidColor &color, con
 
   const Extent edited = extent_of(destination);
   const layer_blend_Fill fill = fill_for(destination, color, options);
-  const layer_blend_MaskOrNone mask = to_c(options.mask);
 
   const Status status = refusals::status_for(destination, nullptr, options, edited, {}, fill);
   if (status != Status::ok) return {status, {}};
 
-  return result_of(layer_blend_blend_color({destination.data, edited.size}, &fill, mask));
+  return result_of(layer_blend_blend_color({destination.data, edited.size}, &fill, to_c(options.mask)));
 }
 
 }  // namespace layer_blend
